@@ -1,0 +1,58 @@
+// All that a gauge knows when it's switched on.
+import ./balance { Liters, Tolerance }
+
+pub type GaugeId = Size
+
+// Hours are counted from 0, when the gauges are switched on.
+pub type Hour = Int
+
+pub data Window { first: Hour, last: Hour }
+
+// This includes the hours before 0, so that the river is already flowing when a run starts.
+pub const all_hours = Window { first: Int.min_value(), last: Int.max_value() }
+
+pub fn Window.has(self, hour: Hour) -> Bool { @first <= hour <= @last }
+
+// So many liters in each hour of a window.
+pub data Rate { liters: Size, hours: Window }
+
+pub fn total_in_hour(rates: [Rate], hour: Hour) -> Liters {
+  // Each rate that's in force counts once, and no other counts at all.
+  claim result == rates.sum(rate => rate.liters_in(hour))
+
+  var total: Liters = 0
+  for rate in rates {
+    if rate.hours.has(hour) { total += rate.liters }
+  }
+
+  total
+}
+
+pub spec fn Rate.liters_in(self, hour: Int) -> Int {
+  if @hours.first <= hour and hour <= @hours.last { @liters } else { 0 }
+}
+
+// An upstream neighbor, and the hours that water takes to come from it.
+pub data Inflow { from: GaugeId, travel: u32 }
+
+// Ids rise downstream, so no chain of stations can lead back to where it began.
+pub data Station {
+  id: GaugeId,
+  tolerance: Tolerance,
+  inflows: List<Inflow>,
+  withdrawals: List<Rate>,  // declared for the stretch just above this gauge
+} where every inflow in inflows { inflow.from < id }
+
+// The first hour whose water all passed the upstream neighbors after they were switched on.
+pub fn Station.first_balanced_hour(self) -> Hour { @inflows.map(each => each.travel).max() else 0 }
+
+test "rates count in their first and last hours, and overlapping ones add up" {
+  rates = [
+    Rate { liters: 5, hours: Window { first: 2, last: 3 } },
+    Rate { liters: 70, hours: Window { first: 3, last: 4 } },
+    Rate { liters: 100, hours: all_hours },
+  ]
+
+  expect [-1, 1, 2, 3, 4, 5].map(hour => total_in_hour(rates, hour))
+    == [100, 100, 105, 175, 170, 100]
+}
