@@ -8,6 +8,8 @@ pub type Logbook { pub readonly entries: List<Volume?> = [], pub readonly last_g
 // The entries of a logbook from the hour `first` on.
 pub data Excerpt { first: Size, entries: List<Volume?> }
 
+pub fn Logbook.new() -> Logbook { Logbook {} }
+
 pub fn Logbook.record(edit self, entry: Volume?) {
   claim @entries == old @entries + [entry]
 

@@ -1,0 +1,71 @@
+// What a gauge has learned of the river above it, and the accounts that follow from that.
+//
+// An account is always worked out afresh from what's known. Nothing is added to a running total
+// when a message arrives, so a repeated or late message can't count twice.
+import ./balance { Liters, Volume }
+import ./logbook { Excerpt, Logbook }
+import ./station { GaugeId, Hour, Station, total_in_hour }
+
+// The water that should pass a place in one hour, going by the nearest readings above it.
+pub data Account {
+  inflow: Volume,
+  withdrawn: Liters = 0,
+  sources: List<GaugeId> = [],  // the gauges whose readings make up the inflow
+  bridged: List<GaugeId> = [],  // the silent gauges between the sources and this place
+}
+
+fn Account.include(edit self, take branch: Account) {
+  @inflow = @inflow.plus(branch.inflow)
+  @withdrawn += branch.withdrawn
+  @sources.append(take branch.sources)
+  @bridged.append(take branch.bridged)
+}
+
+pub type Upstream {
+  pub readonly stations: Map<GaugeId, Station> = Map(),
+  pub readonly logbooks: Map<GaugeId, Logbook> = Map(),
+}
+  claim every id, station in @stations { station.id == id }
+
+pub fn Upstream.add_station(edit self, take station: Station) { @stations[station.id] = station }
+
+pub fn Upstream.add_excerpt(edit self, gauge: GaugeId, excerpt: Excerpt) {
+  @logbooks.get_or_insert(gauge, Logbook()).merge(excerpt)
+}
+
+// The first hour that hasn't been heard about from this gauge.
+pub fn Upstream.next_hour(self, gauge: GaugeId) -> Size {
+  @logbooks.get(gauge)?.entries.size else 0
+}
+
+// Returns none if the gauge had no reading in that hour, or if the reading hasn't arrived.
+fn Upstream.reading(self, gauge: GaugeId, hour: Hour) -> Volume? {
+  logbook = try @logbooks.get(gauge)
+  try logbook.entries.get(hour)
+}
+
+// Accounts for the water that should reach a station in one hour. Returns none if any branch can't
+// be traced back to a reading, since a silent headwater may have carried any amount.
+pub fn Upstream.arriving(self, station: Station, hour: Hour) -> Account? {
+  if station.inflows.is_empty() { return none }
+
+  var account = Account {
+    inflow: Volume.zero(),
+    withdrawn: total_in_hour(station.withdrawals, hour),
+  }
+
+  for inflow in station.inflows {
+    account.include(try @passing(inflow.from, hour - inflow.travel))
+  }
+
+  account
+}
+
+// Accounts for the water that passed a gauge: by its reading, or else by bridging over it.
+pub fn Upstream.passing(self, gauge: GaugeId, hour: Hour) -> Account? {
+  if @reading(gauge, hour) is some(volume) { return Account { inflow: volume, sources: [gauge] } }
+
+  var account = try @arriving(try @stations.get(gauge), hour)
+  account.bridged.push(gauge)
+  account
+}
