@@ -27,6 +27,8 @@ pub type Upstream {
 }
   claim every id, station in @stations { station.id == id }
 
+pub fn Upstream.new() -> Upstream { Upstream {} }
+
 pub fn Upstream.add_station(edit self, take station: Station) { @stations[station.id] = station }
 
 pub fn Upstream.add_excerpt(edit self, gauge: GaugeId, excerpt: Excerpt) {

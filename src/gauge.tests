@@ -1,0 +1,62 @@
+// Three gauges in a line, an hour apart, each with two hours' patience.
+const dam = 0
+const mill = 1
+const weir = 2
+
+type Line { gauges: List<Gauge>, now: Hour = -1 }
+
+fn Line.new() -> Line {
+  Line {
+    gauges: List.filled_by(3, id => {
+      inflows: List<Inflow> = if id == dam { [] } else { [Inflow { from: id - 1, travel: 1 }] }
+      Gauge(Station { id, tolerance: 5, inflows, withdrawals: [] }, 2)
+    }),
+  }
+}
+
+// Plays an hour in which messages arrive at once, and twice, unless their link is cut.
+fn Line.play(edit self, readings: [Liters?; 3], cut: [(GaugeId, GaugeId)] = []) {
+  @now += 1
+  for id, reading in readings { @gauges[id].measure(reading) }
+  for id in 0..3 {
+    for request in @gauges[id].requests(@now) {
+      if cut.has((request.to, request.from)) { continue }
+      reply = @gauges[request.to].receive(request) else continue
+      for _ in 0..2 { expect @gauges[id].receive(reply) is none }
+    }
+  }
+}
+
+fn Line.heard(self, by: GaugeId, from: GaugeId) -> Size { @gauges[by].upstream.next_hour(from) }
+
+const steady: [Liters?; 3] = [100, 100, 100]
+
+test "a gauge learns the river above it, but only gets its neighbor's readings" {
+  var line = Line()
+  expect line.gauges[weir].upstream.stations.is_empty()
+
+  for _ in 0..6 { line.play(steady) }
+  expect line.gauges[weir].upstream.stations.keys() == [mill, dam]
+  expect line.heard(weir, mill) == 6 and line.heard(weir, dam) == 0
+  expect line.gauges[weir].requests(20).is_empty()
+}
+
+test "a gauge asks past its neighbor only when its patience has run out" {
+  var line = Line()
+  line.play(steady)
+
+  // The mill's hour 1 is due at the weir in hour 2, and overdue in hour 4.
+  for _ in 1..4 { line.play(steady, [(mill, weir)]) }
+  expect line.heard(weir, dam) == 0
+  line.play(steady, [(mill, weir)])
+  expect line.heard(weir, dam) == 5 and line.heard(weir, mill) == 1
+
+  line.play(steady)
+  expect line.heard(weir, mill) == 6
+}
+
+test "a gauge with a dead meter passes on the ranges from above it" {
+  var line = Line()
+  for _ in 0..3 { line.play([100, none, 100], [(dam, weir)]) }
+  expect line.gauges[weir].upstream.logbooks[dam].entries[0] == Volume { liters: 100, tolerance: 5 }
+}
