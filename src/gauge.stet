@@ -1,5 +1,6 @@
 // The rules that each gauge follows. It uses no ports, and sees no other gauge but by messages.
 import ./balance { Liters, Volume }
+import ./finding { Finding, Posting, find }
 import ./logbook { Logbook }
 import ./messages { Message, Reply, Request, Want }
 import ./station { GaugeId, Hour, Inflow, Station }
@@ -11,16 +12,20 @@ pub type Gauge {
   logbook: Logbook = Logbook(),
   upstream: Upstream = Upstream(),
   undescribed: Set<GaugeId> = Set(),  // upstream gauges that are only known by their ids so far
+  travel: Map<GaugeId, Hour> = Map(),  // the whole travel time from each upstream gauge
+  stale: Set<Hour> = Set(),  // hours whose findings have to be worked out again
+  pub readonly ledger: Map<Hour, Finding> = Map(),  // the latest finding posted for each hour
 }
 
 pub fn Gauge.new(take station: Station, patience: u32) -> Gauge {
   var gauge = Gauge { station, patience }
-  gauge.note_inflows(station.inflows)
+  gauge.note_inflows(station.inflows, 0)
   gauge
 }
 
 // Logs the next hour's reading, which is none if the meter gave none.
 pub fn Gauge.measure(edit self, reading: Liters?) {
+  @stale.add(@logbook.entries.size)
   @logbook.record(reading.map(liters => Volume { liters, tolerance: @station.tolerance }))
 }
 
@@ -111,14 +116,45 @@ fn Gauge.learn(edit self, reply: Reply) {
   for station in reply.stations {
     if not @undescribed.swap_remove(station.id) { continue }
     @upstream.add_station(station)
-    @note_inflows(station.inflows)
+    @note_inflows(station.inflows, @travel[station.id])
+    for hour, posted in @ledger {
+      if posted is :untraced(_) { @stale.add(hour) }
+    }
   }
 
-  for (gauge, excerpt) in reply.readings { @upstream.add_excerpt(gauge, excerpt) }
+  for (gauge, excerpt) in reply.readings {
+    first_new = @upstream.next_hour(gauge)
+    @upstream.add_excerpt(gauge, excerpt)
+    for hour in first_new..@upstream.next_hour(gauge) { @stale.add(hour + @travel[gauge]) }
+  }
 }
 
 // Every gauge that comes to light is asked about at once, since it can't be bridged over later if
 // it falls silent before it's been described.
-fn Gauge.note_inflows(edit self, inflows: [Inflow]) {
-  for inflow in inflows { @undescribed.add(inflow.from) }
+fn Gauge.note_inflows(edit self, inflows: [Inflow], onward_travel: Hour) {
+  for inflow in inflows {
+    @undescribed.add(inflow.from)
+    @travel[inflow.from] = inflow.travel + onward_travel
+  }
+}
+
+// Returns the findings that are new or have changed. Call it at the end of every hour. One that a
+// missing reading could still change is held back until the gauge's patience has run out.
+pub fn Gauge.post(edit self, now: Hour) -> List<Posting> {
+  @stale.add(now - @patience)
+  hours = replace(edit @stale, Set()).into_list().sorted()
+  if @station.inflows.is_empty() { return [] }  // A headwater has no stretch above it.
+
+  var postings = List<Posting>()
+  for hour in hours {
+    if not @station.first_balanced_hour() <= hour < @logbook.entries.size { continue }
+    finding = find(@upstream, @station, hour, @logbook.entries[hour])
+    if finding.may_change() and now - hour < @patience { continue }
+    if @ledger.get(hour) == finding { continue }
+
+    is_revision = @ledger.put(hour, finding) is not none
+    postings.push(Posting { gauge: @station.id, hour, finding, is_revision })
+  }
+
+  postings
 }

@@ -1,9 +1,12 @@
+import ./balance { Balance }
+import ./finding { Stretch }
+
 // Three gauges in a line, an hour apart, each with two hours' patience.
 const dam = 0
 const mill = 1
 const weir = 2
 
-type Line { gauges: List<Gauge>, now: Hour = -1 }
+type Line { gauges: List<Gauge>, now: Hour = -1, at_weir: List<Posting> = [] }
 
 fn Line.new() -> Line {
   Line {
@@ -14,7 +17,8 @@ fn Line.new() -> Line {
   }
 }
 
-// Plays an hour in which messages arrive at once, and twice, unless their link is cut.
+// Plays an hour in which messages arrive at once, and twice, unless their link is cut. It
+// leaves what the weir posted in that hour in `at_weir`.
 fn Line.play(edit self, readings: [Liters?; 3], cut: [(GaugeId, GaugeId)] = []) {
   @now += 1
   for id, reading in readings { @gauges[id].measure(reading) }
@@ -25,6 +29,8 @@ fn Line.play(edit self, readings: [Liters?; 3], cut: [(GaugeId, GaugeId)] = []) 
       for _ in 0..2 { expect @gauges[id].receive(reply) is none }
     }
   }
+
+  @at_weir = @gauges[weir].post(@now)
 }
 
 fn Line.heard(self, by: GaugeId, from: GaugeId) -> Size { @gauges[by].upstream.next_hour(from) }
@@ -59,4 +65,60 @@ test "a gauge with a dead meter passes on the ranges from above it" {
   var line = Line()
   for _ in 0..3 { line.play([100, none, 100], [(dam, weir)]) }
   expect line.gauges[weir].upstream.logbooks[dam].entries[0] == Volume { liters: 100, tolerance: 5 }
+}
+
+// The weir's posting for an hour in which `inflow` liters passed `source`, and it measured 100.
+fn posted(hour: Hour, source: GaugeId, inflow: Liters, is_revision: Bool = false) -> Posting {
+  stretch = Stretch { sources: [source], bridged: if source == dam { [mill] } else { [] } }
+  balance = Balance {
+    inflow: Volume { liters: inflow, tolerance: 5 },
+    withdrawn: 0,
+    measured: Volume { liters: 100, tolerance: 5 },
+  }
+
+  Posting { gauge: weir, hour, finding: :balance(stretch, balance), is_revision }
+}
+
+test "a loss belongs to the whole stretch until a late reading places it" {
+  var line = Line()
+  leaking: [Liters?; 3] = [150, 100, 100]  // The water is lost above the mill.
+  line.play(leaking)
+  expect line.at_weir == []
+  line.play(leaking)
+  expect line.at_weir == [posted(1, mill, 100)]
+  line.play(leaking, [(mill, weir)])
+  expect line.at_weir == [posted(2, mill, 100)]
+
+  for _ in 3..5 {
+    line.play(leaking, [(mill, weir)])
+    expect line.at_weir == []
+  }
+
+  line.play(leaking, [(mill, weir)])
+  expect line.at_weir == [posted(3, dam, 150)]
+
+  line.play(leaking)
+  expect line.at_weir == [
+    posted(3, mill, 100, true),
+    posted(4, mill, 100),
+    posted(5, mill, 100),
+    posted(6, mill, 100),
+  ]
+}
+
+test "an hour with no balance is revised when the silent gauge is at last described" {
+  var line = Line()
+  for _ in 0..5 { line.play([150, none, 100], [(mill, weir)]) }
+  expect line.at_weir
+    == [Posting { gauge: weir, hour: 2, finding: :untraced([mill]), is_revision: false }]
+
+  for _ in 0..2 { line.play([150, none, 100]) }
+  expect line.at_weir == [posted(2, dam, 150, true), posted(3, dam, 150, true), posted(4, dam, 150)]
+}
+
+test "a gauge with no reading says so at once, and balances nothing" {
+  var line = Line()
+  for _ in 0..2 { line.play([100, 100, none]) }
+  expect line.at_weir
+    == [Posting { gauge: weir, hour: 1, finding: :no_reading, is_revision: false }]
 }

@@ -1,0 +1,37 @@
+// What a gauge concludes about the stretch above it.
+import ./balance { Balance, Volume }
+import ./station { GaugeId, Hour, Station }
+import ./upstream { Upstream }
+
+// A stretch runs from its sources down to the gauge that balances it, past any bridged gauges.
+pub data Stretch { sources: List<GaugeId>, bridged: List<GaugeId> }
+
+pub type Finding =
+  | balance(Stretch, Balance)
+  | no_reading               // the gauge's own meter gave nothing
+  | untraced(List<GaugeId>)  // these neighbors are silent, and couldn't be bridged
+
+// A finding as its gauge announces it. A revision replaces the earlier one for the same hour.
+pub data Posting { gauge: GaugeId, hour: Hour, finding: Finding, is_revision: Bool }
+
+pub fn find(known: Upstream, station: Station, hour: Hour, reading: Volume?) -> Finding {
+  measured = reading else return :no_reading
+  account = known.arriving(station, hour) else {
+    untraced = station.inflows.filter(each => known.passing(each.from, hour - each.travel) is none)
+    return :untraced(untraced.map(each => each.from))
+  }
+
+  :balance(
+    Stretch { sources: account.sources, bridged: account.bridged },
+    Balance { inflow: account.inflow, withdrawn: account.withdrawn, measured },
+  )
+}
+
+// Whether a reading that's still on its way could change this finding.
+pub fn Finding.may_change(self) -> Bool {
+  match self {
+    :balance(stretch, _) => not stretch.bridged.is_empty()
+    :no_reading => false
+    :untraced(_) => true
+  }
+}
