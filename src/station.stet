@@ -1,5 +1,5 @@
 // All that a gauge knows when it's switched on.
-import ./balance { Liters, Tolerance }
+import ./balance { Liters }
 
 pub type GaugeId = Size
 
@@ -38,7 +38,7 @@ pub data Inflow { from: GaugeId, travel: u32 }
 // Ids rise downstream, so no chain of stations can lead back to where it began.
 pub data Station {
   id: GaugeId,
-  tolerance: Tolerance,
+  tolerance: Size,  // the most that one reading can be off, in liters
   inflows: List<Inflow>,
   withdrawals: List<Rate>,  // declared for the stretch just above this gauge
 } where every inflow in inflows { inflow.from < id }

@@ -1,0 +1,60 @@
+// The made-up world: the water that really flows, and what the meters make of it. No gauge sees
+// any of this but its own station and its own readings.
+import random
+import ./balance { Liters }
+import ./station { GaugeId, Hour, Rate, Station, Window, total_in_hour }
+
+// A gauge, and what happens in the stretch just above it.
+pub data Site {
+  name: Text,
+  station: Station,
+  flows: List<Rate> = [],  // water that enters without passing any gauge first
+  releases: List<Rate> = [],
+  leaks: List<Rate> = [],
+  meter_off: List<Window> = [],
+}
+
+// A gauge's id is its position in `sites`.
+pub data River { hours: u32, sites: List<Site> }
+
+pub data RunsDry { gauge: GaugeId, hour: Hour }
+
+// The liters that really pass one gauge. Before hour 0 the river is steady.
+pub type Hydrograph { before: Liters, hourly: List<Liters> }
+
+pub fn Hydrograph.at(self, hour: Hour) -> Liters {
+  if hour < 0 { @before } else { @hourly[hour] }
+}
+
+// Fails if more water is taken from a stretch than it holds.
+pub fn River.true_flows(self) -> List<Hydrograph> {
+  var flows = List<Hydrograph>()
+  for site in @sites {
+    before = site.outflow(flows, -1)
+    hourly = List.filled_by(@hours, hour => site.outflow(flows, hour))
+    flows.push(Hydrograph { before, hourly })
+  }
+
+  flows
+}
+
+fn Site.outflow(self, above: [Hydrograph], hour: Hour) -> Liters {
+  var liters = total_in_hour(@flows, hour) + total_in_hour(@releases, hour)
+  for inflow in @station.inflows { liters += above[inflow.from].at(hour - inflow.travel) }
+  liters -= total_in_hour(@station.withdrawals, hour) + total_in_hour(@leaks, hour)
+  if liters < 0 { fail RunsDry { gauge: @station.id, hour } }
+  liters
+}
+
+// What the meter shows when `actual` liters pass: anything within its tolerance that isn't
+// negative.
+pub fn Site.read_meter(self, hour: Hour, actual: Liters, edit noise: random.Rng) -> Liters? {
+  require actual >= 0
+  claim if result is some(shown) { shown >= 0 and (shown - actual).abs() <= @station.tolerance }
+
+  // The error is drawn even if the meter is off, so that a fault changes no other reading.
+  tolerance = @station.tolerance
+  error = noise.between(-Int(min(actual, i128(tolerance))), tolerance)
+  if @meter_off.any(window => window.has(hour)) { return none }
+  actual + error
+}

@@ -1,0 +1,38 @@
+import ./station { Inflow, all_hours }
+
+fn during(first: Hour, last: Hour, liters: Size) -> List<Rate> {
+  [Rate { liters, hours: Window { first, last } }]
+}
+
+fn headwater(id: GaugeId, liters: Size) -> Site {
+  station = Station { id, tolerance: 2, inflows: [], withdrawals: [] }
+  Site { name: "head", station, flows: [Rate { liters, hours: all_hours }] }
+}
+
+fn confluence(leak: Size) -> River {
+  station = Station {
+    id: 2,
+    tolerance: 0,
+    inflows: [Inflow { from: 0, travel: 2 }, Inflow { from: 1, travel: 0 }],
+    withdrawals: during(1, 1, 7),
+  }
+
+  dam = Site { ..headwater(0, 100), releases: during(1, 1, 500) }
+  mill = Site { name: "mill", station, leaks: during(4, 9, leak) }
+  River { hours: 5, sites: [dam, headwater(1, 10), mill] }
+}
+
+test "a release arrives after its travel time, and withdrawals and leaks come off" {
+  mill = confluence(110).true_flows()[2]
+  expect mill == Hydrograph { before: 110, hourly: [110, 103, 110, 610, 0] }
+}
+
+expect confluence(111).true_flows() fails RunsDry { gauge: 2, hour: 4 }
+
+test "a meter uses the whole of its tolerance, but never reads below zero" {
+  var noise = random.new(1)
+  site = Site { ..headwater(0, 0), meter_off: [Window { first: 3, last: 3 }] }
+  shown = List.filled_by(100, _ => site.read_meter(0, 1, edit noise) else panic("it's on"))
+  expect Set.of(shown).into_list().sorted() == [0, 1, 2, 3]
+  expect site.read_meter(3, 1, edit noise) is none
+}
