@@ -9,7 +9,7 @@ import ./upstream { Upstream }
 pub type Gauge {
   pub readonly station: Station,
   patience: u32,  // the hours to wait for an overdue reading before bridging over its gauge
-  logbook: Logbook = Logbook(),
+  pub readonly logbook: Logbook = Logbook(),
   upstream: Upstream = Upstream(),
   undescribed: Set<GaugeId> = Set(),  // upstream gauges that are only known by their ids so far
   travel: Map<GaugeId, Hour> = Map(),  // the whole travel time from each upstream gauge

@@ -1,0 +1,62 @@
+// Runs a gauge at each of a river's sites, an hour at a time, over the simulated network.
+import random
+import ./finding { Posting }
+import ./gauge { Gauge }
+import ./network { Faults, Network }
+import ./river { Hydrograph, River }
+import ./station { Hour }
+
+pub data Scenario {
+  river: River,
+  faults: Faults = Faults {},
+  patience: u32 = 2,
+  linger: u32 = 24,  // the hours to wait for late readings, once every hour has a finding
+}
+
+pub type Simulation {
+  river: River,
+  flows: List<Hydrograph>,
+  noise: random.Rng,
+  end: Hour,
+  pub readonly now: Hour = -1,
+  pub readonly gauges: List<Gauge>,
+  pub readonly network: Network,
+}
+
+// Fails if the river runs dry. The meters and the network draw from separate streams, so a seed
+// gives the same readings whatever the network does.
+pub fn Simulation.new(scenario: Scenario, seed: Int) -> Simulation {
+  river = scenario.river
+  Simulation {
+    river,
+    flows: river.true_flows(),
+    noise: random.stream(seed, 0),
+    end: Int(river.hours) + scenario.patience + scenario.linger,
+    gauges: river.sites.map(site => Gauge(site.station, scenario.patience)),
+    network: Network(scenario.faults, random.stream(seed, 1)),
+  }
+}
+
+// Plays the next hour and returns what was posted in it, or returns none when the run is over.
+pub fn Simulation.step(edit self) -> List<Posting>? {
+  if @now + 1 >= @end { return none }
+  @now += 1
+
+  if @now < @river.hours {
+    for id, site in @river.sites {
+      @gauges[id].measure(site.read_meter(@now, @flows[id].at(@now), edit @noise))
+    }
+  }
+
+  for gauge in @gauges {
+    for request in gauge.requests(@now) { @network.send(request, @now) }
+  }
+
+  while @network.deliver(@now) is some(message) {
+    if @gauges[message.to].receive(message) is some(reply) { @network.send(reply, @now) }
+  }
+
+  var postings = List<Posting>()
+  for edit gauge in @gauges { postings.append(gauge.post(@now)) }
+  postings
+}
