@@ -1,0 +1,115 @@
+import ./network { Faults }
+
+const every_kind_of_line = """
+  hours 12  # a comment
+  patience 1
+  linger 5
+
+  gauge Dam tolerance 50
+  gauge Creek tolerance 0
+  gauge Mill tolerance 80 from Dam 2 from Creek 0
+  flow Dam 1000
+  release Dam 600 hours 2-4
+  withdraw Mill 70 hours 3
+  leak Mill 9 hours 5-
+  meter-off Creek hours 1-2
+  radio-off Dam
+  cut Mill Creek hours 0-1
+  drop 10%
+  repeat 100%
+  delay 3
+  """
+
+fn window(first: Int, last: Int) -> Window { Window { first, last } }
+
+test "every kind of line is read" {
+  dam = Site {
+    name: "Dam",
+    station: Station { id: 0, tolerance: 50, inflows: [], withdrawals: [] },
+    flows: [Rate { liters: 1000, hours: all_hours }],
+    releases: [Rate { liters: 600, hours: window(2, 4) }],
+  }
+
+  creek = Site {
+    name: "Creek",
+    station: Station { id: 1, tolerance: 0, inflows: [], withdrawals: [] },
+    meter_off: [window(1, 2)],
+  }
+
+  mill = Site {
+    name: "Mill",
+    station: Station {
+      id: 2,
+      tolerance: 80,
+      inflows: [Inflow { from: 0, travel: 2 }, Inflow { from: 1, travel: 0 }],
+      withdrawals: [Rate { liters: 70, hours: window(3, 3) }],
+    },
+    leaks: [Rate { liters: 9, hours: window(5, Int.max_value()) }],
+  }
+
+  faults = Faults {
+    drop: 10,
+    repeat: 100,
+    max_delay: 3,
+    outages: [(:radio(0), all_hours), (:link(2, 1), window(0, 1))],
+  }
+
+  expect parse(every_kind_of_line) == Scenario {
+    river: River { hours: 12, sites: [dam, creek, mill] },
+    faults,
+    patience: 1,
+    linger: 5,
+  }
+}
+
+// Returns the complaint about a fourth line.
+fn refusal(line: Str) -> Text {
+  _ = parse("hours 5\ngauge A tolerance 1\ngauge B tolerance 1 from A 1\n{line}") catch bad {
+    expect bad.line == 4
+    return bad.message
+  }
+
+  "accepted"
+}
+
+test "no water can flow two ways, or in a circle" {
+  expect refusal("gauge C tolerance 1 from A 1") == "A already flows into a gauge"
+  expect refusal("gauge C tolerance 1 from B 1 from B 2") == "B already flows into a gauge"
+  expect refusal("gauge C tolerance 1 from C 1") == "no earlier line has a gauge named C"
+  expect refusal("gauge A tolerance 1 from B 1") == "there's already a gauge named A"
+}
+
+test "numbers are whole, and in range" {
+  expect refusal("flow A 1.5") == "expected a whole number of liters, but found `1.5`"
+  expect refusal("flow A -1") == "expected a whole number of liters, but found `-1`"
+  expect refusal("flow A 72057594037927936") == "accepted"
+  expect refusal("flow A 72057594037927937")
+    == "72057594037927937 is more than 72057594037927936 liters"
+  expect refusal("delay 99999999999999999999")
+    == "99999999999999999999 is more than 4294967295 hours"
+  expect refusal("drop 101%") == "101 is more than 100 percent"
+  expect refusal("drop 10") == "expected a percentage, such as 10%"
+  expect refusal("leak B 1 hours 4-3") == "hours 4-3 end before they begin"
+  expect refusal("leak B 1 hours -3") == "expected a whole number of hours, but found ``"
+}
+
+test "other mistakes are explained" {
+  expect refusal("hours 6") == "`hours` is set twice"
+  expect refusal("rain A 5") == "no line begins with `rain`"
+  expect refusal("leak B") == "expected `leak GAUGE LITERS [hours FIRST-LAST]`"
+  expect refusal("leak B 1 3-4") == "expected `hours FIRST-LAST` or nothing more"
+  expect refusal("gauge C tolerance 1 from B") == "expected `from GAUGE HOURS`"
+  expect refusal("gauge C\u{1b} tolerance 1") == "a name can't contain a control character"
+  expect refusal("withdraw A 1") == "A is a headwater, so there's no stretch above it"
+  expect refusal("release B 1") == "a release has to be at a headwater, and B has gauges above it"
+  expect refusal("cut A A") == "a link needs two different gauges"
+  expect parse("") fails BadFile { line: none, message: "there's no `hours` line" }
+  expect parse("hours 1\ngauge A tolerance 1") fails BadFile { line: none, .. }
+}
+
+test "a damaged file is read or refused, without a panic" (position: u16, new_byte: u8?) {
+  var bytes = copy every_kind_of_line.bytes
+  index = Int(position) % bytes.size
+  if new_byte is some(byte) { bytes[index] = byte } else { bytes.truncate(index) }
+  _ = parse(bytes.utf8_lossy()) catch _ { return }
+}
