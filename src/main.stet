@@ -1,4 +1,4 @@
-// water [FILE] [--seed N]
+// water [FILE] [--seed N] [--summary]
 //
 // Simulates the gauges of a made-up river, and prints the balances that they post.
 import cli
@@ -7,6 +7,7 @@ import system
 import ./journal { Journal }
 import ./river_file
 import ./simulation { Scenario, Simulation }
+import ./summary
 
 const demo: Str = embed "../rivers/demo.river"
 
@@ -14,6 +15,7 @@ const demo: Str = embed "../rivers/demo.river"
 data Options {
   file: cli.File?,  // a river file, or the built-in demo if there's none
   seed: Int = 1,    // chooses the meters' errors and the network's luck
+  summary: Bool,    // print only the final balances
 }
 
 Options is cli.Cli { file as "FILE", seed as "--seed N" }
@@ -44,10 +46,15 @@ fn run(options: Options) {
 
   journal = Journal(scenario.river)
   io.with_stdout(print => {
-    print(journal.heading())
+    if not options.summary { print(journal.heading()) }
     while simulation.step() is some(postings) {
+      if options.summary { continue }
       for posting in postings { print(journal.row(simulation.now, posting)) }
     }
+
+    if not options.summary { print("\n") }
+    print(summary.final_balances(scenario.river, simulation.gauges))
+    print("\n" + summary.traffic(simulation.network.traffic))
   }) catch e {
     fail Failure.write_failed("the output is incomplete: {e.text()}")
   }

@@ -39,9 +39,40 @@ const silent_mill_journal = """
 
   """
 
+const silent_mill_summary = """
+  Final balances
+    hour 1          balanced  Dam + Alder > Mill: 0 ± 0 L short
+    hour 2          LOSS      Dam + Alder > Mill: 100 ± 0 L short
+    hour 3          unknown   Mill has no reading from Alder
+    hour 0          balanced  Mill > Weir: 0 ± 0 L short
+    hour 1          GAIN      Mill > Weir: 7 ± 0 L over
+    hours 2-3       balanced  Mill > Weir: 0 ± 0 L short
+
+  """
+
 test "balances are printed as they're posted, and revised" with scenarios {
   with_river(silent_mill, () => {
-    expect run_command("river") == CommandResult { stdout: silent_mill_journal }
+    ending = run_command("river --summary").stdout
+    expect ending.starts_with(silent_mill_summary)
+    expect run_command("river") == CommandResult { stdout: "{silent_mill_journal}\n{ending}" }
+  })
+}
+
+test "hours in a row add up their losses and their tolerances" with scenarios {
+  river = """
+    hours 3
+    linger 0
+    gauge A tolerance 5
+    gauge B tolerance 0 from A 0
+    flow A 1000
+    leak B 100
+    """
+
+  with_river(river, () => {
+    output = run_command("river").stdout
+    missing = output.lines()[1..4].sum(row => row.words().get(6)?.to_int() else panic("a number"))
+    expect output.contains("  hours 0-2       LOSS      A > B: {missing} ± 15 L short\n")
+    expect output.ends_with("Messages: 6 sent, 0 repeated, 0 lost\n")
   })
 }
 
