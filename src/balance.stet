@@ -30,6 +30,18 @@ pub data Balance {
   measured: Volume,   // what the gauge at the bottom measured
 }
 
+// One balance for several hours together.
+pub fn total(hourly: [Balance]) -> Balance {
+  var sum = Balance { inflow: Volume.zero(), withdrawn: 0, measured: Volume.zero() }
+  for balance in hourly {
+    sum.inflow = sum.inflow.plus(balance.inflow)
+    sum.withdrawn += balance.withdrawn
+    sum.measured = sum.measured.plus(balance.measured)
+  }
+
+  sum
+}
+
 // What should have reached the bottom of the stretch.
 pub fn Balance.expected(self) -> Volume {
   Volume { liters: @inflow.liters - @withdrawn, tolerance: @inflow.tolerance }

@@ -5,6 +5,7 @@ import cli
 import io
 import system
 import ./journal { Journal }
+import ./releases
 import ./river_file
 import ./simulation { Scenario, Simulation }
 import ./summary
@@ -15,7 +16,7 @@ const demo: Str = embed "../rivers/demo.river"
 data Options {
   file: cli.File?,  // a river file, or the built-in demo if there's none
   seed: Int = 1,    // chooses the meters' errors and the network's luck
-  summary: Bool,    // print only the final balances
+  summary: Bool,    // print only the final balances and the releases
 }
 
 Options is cli.Cli { file as "FILE", seed as "--seed N" }
@@ -54,6 +55,7 @@ fn run(options: Options) {
 
     if not options.summary { print("\n") }
     print(summary.final_balances(scenario.river, simulation.gauges))
+    print(releases.report(scenario.river, simulation.gauges))
     print("\n" + summary.traffic(simulation.network.traffic))
   }) catch e {
     fail Failure.write_failed("the output is incomplete: {e.text()}")

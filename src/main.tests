@@ -48,6 +48,10 @@ const silent_mill_summary = """
     hour 1          GAIN      Mill > Weir: 7 ± 0 L over
     hours 2-3       balanced  Mill > Weir: 0 ± 0 L short
 
+  Release of 500 L an hour from Dam, hour 1
+    hour 2          LOSS      Mill should get 1,670 ± 0 L in all, and is 100 ± 0 L short
+    hour 2          LOSS      Weir should get 1,666 ± 0 L in all, and is 100 ± 0 L short
+
   """
 
 test "balances are printed as they're posted, and revised" with scenarios {
@@ -74,6 +78,33 @@ test "hours in a row add up their losses and their tolerances" with scenarios {
     expect output.contains("  hours 0-2       LOSS      A > B: {missing} ± 15 L short\n")
     expect output.ends_with("Messages: 6 sent, 0 repeated, 0 lost\n")
   })
+}
+
+test "a release is followed for just the hours that were measured" with scenarios {
+  river = """
+    hours 6
+    gauge A tolerance 0
+    gauge B tolerance 0 from A 1
+    gauge C tolerance 0 from B 1
+    gauge D tolerance 0 from C 1
+    gauge E tolerance 0 from D 1
+    release A 100 hours 2-
+    release A 7 hours 9
+    meter-off B hours 4
+    meter-off D
+    """
+
+  expected = """
+    Release of 100 L an hour from A, hours 2-5
+      hours 3-5       balanced  B should get 200 ± 0 L in all, and is 0 ± 0 L short (in 2 of these hours)
+      hours 4-5       balanced  C should get 200 ± 0 L in all, and is 0 ± 0 L short
+      hour 5          unknown   D has no balance
+      from hour 6     unknown   E gets it after the run
+
+    Messages:
+    """
+
+  with_river(river, () => { expect run_command("river").stdout.contains(expected) })
 }
 
 test "with no file it runs the demo, and a seed repeats a run" with scenarios {

@@ -1,11 +1,11 @@
 // The final balances, after every revision.
-import ./balance { Balance, Volume }
+import ./balance { Balance, total }
 import ./finding { Finding }
 import ./gauge { Gauge }
 import ./network { Traffic }
 import ./river { River }
 import ./station { Hour, Window }
-import ./wording { subject, verdict_word, with_commas }
+import ./wording { discrepancy_text, hours_text, subject, summary_row, verdict_word }
 
 // Lists each gauge's ledger, with hours in a row that have the same stretch and verdict added up.
 pub fn final_balances(river: River, gauges: [Gauge]) -> Text {
@@ -16,14 +16,13 @@ pub fn final_balances(river: River, gauges: [Gauge]) -> Text {
       (subject(river, id, gauge.ledger[hour]), verdict_of(gauge.ledger[hour]))
     }) {
       finding = gauge.ledger[run[0]]
-      period = hours_text(Window { first: run[0], last: run[run.size - 1] })
-      text += "  {period.pad_end(15)} {verdict_of(finding).pad_end(8)}  {subject(river, id, finding)}"
+      var details = subject(river, id, finding)
       if finding is :balance(_, _) {
-        missing = total(balances(gauge, run), balance => balance.missing())
-        text += ": {discrepancy_text(missing)}"
+        details += ": {discrepancy_text(total(balances(gauge, run)).missing())}"
       }
 
-      text += "\n"
+      period = Window { first: run[0], last: run[run.size - 1] }
+      text += summary_row(hours_text(period), verdict_of(finding), details)
     }
   }
 
@@ -46,23 +45,4 @@ fn balances(gauge: Gauge, hours: [Hour]) -> List<Balance> {
   } else {
     none
   })
-}
-
-fn total(hourly: [Balance], part: fn(Balance) -> Volume) -> Volume {
-  var sum = Volume.zero()
-  for balance in hourly { sum = sum.plus(part(balance)) }
-  sum
-}
-
-fn hours_text(hours: Window) -> Text {
-  if hours.first == hours.last { "hour {hours.first}" } else { "hours {hours.first}-{hours.last}" }
-}
-
-fn range_text(volume: Volume) -> Text {
-  "{with_commas(volume.liters)} ± {with_commas(volume.tolerance)} L"
-}
-
-fn discrepancy_text(missing: Volume) -> Text {
-  if missing.liters >= 0 { return "{range_text(missing)} short" }
-  "{range_text(Volume { ..missing, liters: -missing.liters })} over"
 }

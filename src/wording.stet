@@ -1,13 +1,30 @@
 // How volumes, verdicts and stretches are written for the user.
-import ./balance { Liters, Verdict }
+import ./balance { Liters, Verdict, Volume }
 import ./finding { Finding }
 import ./river { River }
-import ./station { GaugeId }
+import ./station { GaugeId, Window }
 
 pub fn with_commas(liters: Liters) -> Text {
   if liters < 0 { return "-" + with_commas(-liters) }
   if liters < 1000 { return "{liters}" }
   "{with_commas(liters / 1000)},{Int(liters % 1000).zero_pad(3)}"
+}
+
+pub fn hours_text(hours: Window) -> Text {
+  if hours.first == hours.last { "hour {hours.first}" } else { "hours {hours.first}-{hours.last}" }
+}
+
+pub fn range_text(volume: Volume) -> Text {
+  "{with_commas(volume.liters)} ± {with_commas(volume.tolerance)} L"
+}
+
+pub fn discrepancy_text(missing: Volume) -> Text {
+  if missing.liters >= 0 { return "{range_text(missing)} short" }
+  "{range_text(Volume { ..missing, liters: -missing.liters })} over"
+}
+
+pub fn summary_row(hours: Str, verdict: Str, details: Str) -> Text {
+  "  {hours.pad_end(15)} {verdict.pad_end(8)}  {details}\n"
 }
 
 pub table verdict_word(verdict: Verdict) -> Str {
