@@ -1,6 +1,7 @@
 // What a gauge concludes about the stretch above it.
 import ./balance { Balance, Volume }
 import ./station { GaugeId, Hour, Station }
+import ./stretch_rules { is_traced, total_above }
 import ./upstream { Upstream }
 
 // A stretch runs from its sources down to the gauge that balances it, past any bridged gauges.
@@ -15,6 +16,14 @@ pub type Finding =
 pub data Posting { gauge: GaugeId, hour: Hour, finding: Finding, is_revision: Bool }
 
 pub fn find(known: Upstream, station: Station, hour: Hour, reading: Volume?) -> Finding {
+  claim (result is :balance(_, _)) == (reading is not none and is_traced(known, station, hour))
+  claim if result is :balance(_, balance) {
+    balance.measured == reading
+      and balance.inflow.liters == total_above(known, :inflow, station, hour)
+      and balance.inflow.tolerance == total_above(known, :tolerance, station, hour)
+      and balance.withdrawn == total_above(known, :withdrawn, station, hour)
+  }
+
   measured = reading else return :no_reading
   account = known.arriving(station, hour) else {
     untraced = station.inflows.filter(each => known.passing(each.from, hour - each.travel) is none)

@@ -5,6 +5,7 @@
 import ./balance { Liters, Volume }
 import ./logbook { Excerpt, Logbook }
 import ./station { GaugeId, Hour, Station, total_in_hour }
+import ./stretch_rules { heard, is_traced, is_traced_at, total_above, total_at, total_with }
 
 // The water that should pass a place in one hour, going by the nearest readings above it.
 pub data Account {
@@ -42,6 +43,8 @@ pub fn Upstream.next_hour(self, gauge: GaugeId) -> Size {
 
 // Returns none if the gauge had no reading in that hour, or if the reading hasn't arrived.
 fn Upstream.reading(self, gauge: GaugeId, hour: Hour) -> Volume? {
+  claim result == heard(self, gauge, hour)
+
   logbook = try @logbooks.get(gauge)
   try logbook.entries.get(hour)
 }
@@ -49,6 +52,13 @@ fn Upstream.reading(self, gauge: GaugeId, hour: Hour) -> Volume? {
 // Accounts for the water that should reach a station in one hour. Returns none if any branch can't
 // be traced back to a reading, since a silent headwater may have carried any amount.
 pub fn Upstream.arriving(self, station: Station, hour: Hour) -> Account? {
+  claim (result is not none) == is_traced(self, station, hour)
+  claim if result is some(account) {
+    account.inflow.liters == total_above(self, :inflow, station, hour)
+      and account.inflow.tolerance == total_above(self, :tolerance, station, hour)
+      and account.withdrawn == total_above(self, :withdrawn, station, hour)
+  }
+
   if station.inflows.is_empty() { return none }
 
   var account = Account {
@@ -56,7 +66,11 @@ pub fn Upstream.arriving(self, station: Station, hour: Hour) -> Account? {
     withdrawn: total_in_hour(station.withdrawals, hour),
   }
 
-  for inflow in station.inflows {
+  for done, inflow in station.inflows {
+    invariant account.inflow.liters == total_with(self, :inflow, station, hour, done)
+    invariant account.inflow.tolerance == total_with(self, :tolerance, station, hour, done)
+    invariant account.withdrawn == total_with(self, :withdrawn, station, hour, done)
+
     account.include(try @passing(inflow.from, hour - inflow.travel))
   }
 
@@ -65,6 +79,13 @@ pub fn Upstream.arriving(self, station: Station, hour: Hour) -> Account? {
 
 // Accounts for the water that passed a gauge: by its reading, or else by bridging over it.
 pub fn Upstream.passing(self, gauge: GaugeId, hour: Hour) -> Account? {
+  claim (result is not none) == is_traced_at(self, gauge, hour)
+  claim if result is some(account) {
+    account.inflow.liters == total_at(self, :inflow, gauge, hour)
+      and account.inflow.tolerance == total_at(self, :tolerance, gauge, hour)
+      and account.withdrawn == total_at(self, :withdrawn, gauge, hour)
+  }
+
   if @reading(gauge, hour) is some(volume) { return Account { inflow: volume, sources: [gauge] } }
 
   var account = try @arriving(try @stations.get(gauge), hour)
