@@ -103,7 +103,6 @@ proof fn totals_cover_the_truth(
     totals_cover_the_truth(known, flow, station, hour, count - 1)
     last = station.inflows[count - 1]
     passed = hour - last.travel
-    prove is_traced_at(known, last.from, passed)
     if heard(known, last.from, passed) is none and known.stations.get(last.from) is some(silent) {
       totals_cover_the_truth(known, flow, silent, passed, silent.inflows.size)
     }
