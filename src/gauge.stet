@@ -13,6 +13,7 @@ pub type Gauge {
   upstream: Upstream = Upstream(),
   undescribed: Set<GaugeId> = Set(),  // upstream gauges that are only known by their ids so far
   travel: Map<GaugeId, Hour> = Map(),  // the whole travel time from each upstream gauge
+  asking_since: Map<GaugeId, Hour> = Map(),  // for each gauge whose readings are being asked for
   stale: Set<Hour> = Set(),  // hours whose findings have to be worked out again
   pub readonly ledger: Map<Hour, Finding> = Map(),  // the latest finding posted for each hour
 }
@@ -29,54 +30,50 @@ pub fn Gauge.measure(edit self, reading: Liters?) {
   @logbook.record(reading.map(liters => Volume { liters, tolerance: @station.tolerance }))
 }
 
-// Returns this hour's requests. The neighbors are asked for all that they've measured so far.
-pub fn Gauge.requests(self, now: Hour) -> List<Message> {
-  var outbox = List<Message>()
+// One hour's requests, as they're being put together.
+type Round { now: Hour, outbox: List<Message> = [], asking_since: Map<GaugeId, Hour> = Map() }
+
+// Returns this hour's requests. The neighbors are asked for all that they've measured so far, but
+// a reading isn't overdue until its water has arrived here and the gauge's patience has run out.
+pub fn Gauge.requests(edit self, now: Hour) -> List<Message> {
+  var round = Round { now }
+  needed = @logbook.entries.size - 1
   for inflow in @station.inflows {
-    overdue = now - inflow.travel - @patience
-    _ = @ask(inflow.from, @logbook.entries.size - 1, overdue, edit outbox)
+    _ = @ask(inflow.from, needed, min(needed, now - inflow.travel - @patience), edit round)
   }
 
-  outbox
+  @asking_since = take round.asking_since
+  take round.outbox
 }
 
-// Asks a gauge for its readings up to the hour `needed`. If it has a gap, or hasn't been heard from
-// about the hour `overdue`, this asks the gauges above it too, and gives each the same patience.
-// Returns all that's wanted from this gauge and those above it.
-fn Gauge.ask(
-  self,
-  gauge: GaugeId,
-  needed: Hour,
-  overdue: Hour,
-  edit outbox: List<Message>,
-) -> List<Want> {
+// Asks a gauge for its readings up to the hour `needed`, and asks the gauges above it too if it's
+// silent about an hour up to `overdue`. Returns all that's wanted from any of them.
+fn Gauge.ask(self, gauge: GaugeId, needed: Hour, overdue: Hour, edit round: Round) -> List<Want> {
   var readings = List<Want>()
   first = @upstream.next_hour(gauge)
-  if first <= needed { readings.push(Want { gauge, first }) }
+  since = @asking_since.get(gauge) else round.now
+  if first <= needed {
+    readings.push(Want { gauge, first })
+    round.asking_since[gauge] = since
+  }
 
-  if @last_silent_hour(gauge, needed, overdue) is some(hour)
-      and @upstream.stations.get(gauge) is some(silent) {
+  // A gauge that has only just been asked isn't silent, however old the hour is. Otherwise one
+  // silent neighbor would send requests all the way up the river.
+  is_unheard = first <= overdue and round.now - since >= @patience
+  last_silent = if is_unheard { overdue } else { @upstream.logbooks.get(gauge)?.last_gap }
+  if last_silent is some(hour) and @upstream.stations.get(gauge) is some(silent) {
     for inflow in silent.inflows {
-      overdue_above = overdue - inflow.travel - @patience
-      readings.append(@ask(inflow.from, hour - inflow.travel, overdue_above, edit outbox))
+      above = min(hour, needed) - inflow.travel
+      readings.append(@ask(inflow.from, above, above, edit round))
     }
   }
 
   if not readings.is_empty() or not @undescribed.is_empty() {
     request = Request { stations: @undescribed.keys(), readings }
-    outbox.push(Message { from: @station.id, to: gauge, body: :request(request) })
+    round.outbox.push(Message { from: @station.id, to: gauge, body: :request(request) })
   }
 
   readings
-}
-
-// No hour after the result, and up to `needed`, has to be bridged over this gauge yet.
-fn Gauge.last_silent_hour(self, gauge: GaugeId, needed: Hour, overdue: Hour) -> Hour? {
-  last_due = min(needed, overdue)
-  if @upstream.next_hour(gauge) <= last_due { return last_due }
-
-  logbook = try @upstream.logbooks.get(gauge)
-  min(try logbook.last_gap, needed)
 }
 
 // Returns the reply, if the message calls for one.

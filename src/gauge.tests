@@ -1,5 +1,6 @@
 import ./balance { Balance }
 import ./finding { Stretch }
+import ./logbook { Excerpt }
 
 // Three gauges in a line, an hour apart, each with two hours' patience.
 const dam = 0
@@ -121,4 +122,21 @@ test "a gauge with no reading says so at once, and balances nothing" {
   for _ in 0..2 { line.play([100, 100, none]) }
   expect line.at_weir
     == [Posting { gauge: weir, hour: 1, finding: :no_reading, is_revision: false }]
+}
+
+test "each gauge above a silent one gets its own time to answer" {
+  var gauge = Gauge(
+    Station { id: 3, tolerance: 0, inflows: [Inflow { from: 2, travel: 0 }], withdrawals: [] },
+    2,
+  )
+  for above in reverse Line().gauges {
+    gauge.learn(Reply { stations: [above.station], readings: [] })
+  }
+
+  for _ in 0..20 { gauge.measure(100) }
+  gauge.upstream.add_excerpt(2, Excerpt { first: 0, entries: List.filled(10, Volume.zero()) })
+
+  // The neighbor's hour 10 is overdue in hour 12. Nobody answers.
+  asked = List.filled_by(16, now => gauge.requests(now).map(request => request.to).sorted())
+  expect asked[11..] == [[2], [1, 2], [1, 2], [0, 1, 2], [0, 1, 2]]
 }

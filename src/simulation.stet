@@ -48,7 +48,7 @@ pub fn Simulation.step(edit self) -> List<Posting>? {
     }
   }
 
-  for gauge in @gauges {
+  for edit gauge in @gauges {
     for request in gauge.requests(@now) { @network.send(request, @now) }
   }
 
