@@ -49,6 +49,9 @@ pub fn Balance.expected(self) -> Volume {
 
 // The water that didn't arrive, which is negative if too much did.
 pub fn Balance.missing(self) -> Volume {
+  claim result.liters == @inflow.liters - @withdrawn - @measured.liters
+  claim result.tolerance == @inflow.tolerance + @measured.tolerance
+
   @expected().plus(Volume { liters: -@measured.liters, tolerance: @measured.tolerance })
 }
 
