@@ -19,3 +19,20 @@
 5. A late reading revises the balances that it belongs to. Once the network has recovered, the
    balances are those that a perfect network would have given.
 6. A gauge uses only its own description, its own meter and the messages that reach it.
+
+## Other rules
+- A withdrawal or a leak is timed by the hour in which its water would have passed the gauge below
+  it. Withdrawals are declared before the run, and are exact. Two equal lines are two withdrawals.
+- Tolerances add in full, over gauges and over hours. So a steady leak within the hourly tolerance
+  may never be flagged, and a flag on a bridged stretch can go when a late reading splits it.
+- A silent headwater can't be bridged. The stretch below it is "unknown" for those hours.
+- A stretch's first balance is for the hour equal to its longest travel time from a neighbor.
+- A gauge's postings are printed even while its radio is off.
+- If a gauge works but the one below never hears from it, both post balances, and their stretches
+  overlap. The same loss can then show in both, so there's no total for the whole river.
+- A release's figures are made after the run from every gauge's logbook, whatever got through the
+  network. Hours with no balance are left out of them, and the row says so.
+- Rivers join but don't fork: a gauge flows into at most one other.
+- A river is refused if withdrawals and leaks would take more than it holds in any hour.
+- Before hour 0 the river is steady, with just the lines that name no hours.
+- Liters in a file go up to 2^56, and hours to 2^32 - 1.
