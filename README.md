@@ -15,7 +15,7 @@ It exits with 1 for a mistake in the river, 2 for a bad option or a file that ca
 if output was lost. A loss doesn't change the exit code.
 
 ## Reading the output
-In the demo, somebody pumps above Mill while its radio is down. These are the rows about that water.
+In the demo, somebody pumps above Mill while its radio is down. These rows follow one hour of it.
 `now` is when a row was posted, `hour` is the hour that it's about, and volumes are in liters.
 
      now hour    inflow withdrawn  expected  measured   missing tolerance  verdict   stretch
