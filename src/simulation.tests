@@ -1,110 +1,14 @@
-// Runs whole rivers against a model that sees everything, and calls none of the gauges' code.
-import ./balance { Liters }
+// Runs whole rivers, and compares what the gauges find with the model.
 import ./finding { Finding }
-import ./network { Outage, Percent }
-import ./river { Site }
-import ./station { GaugeId, Inflow, Rate, Station, Window, all_hours }
+import ./made_up { finished, made_up_faults, made_up_river, run_hours }
+import ./model { Model, Tally }
+import ./network { Percent }
+import ./station { GaugeId, Window }
 
-const run_hours = 24
-
-fn made_up_windows(edit rng: random.Rng) -> List<Window> {
-  List.filled_by(rng.below(3), _ => {
-    first = rng.below(run_hours)
-    Window { first, last: rng.between(first, run_hours - 1) }
-  })
-}
-
-fn made_up_rates(edit rng: random.Rng) -> List<Rate> {
-  made_up_windows(edit rng).map(hours => Rate { liters: rng.below(100), hours })
-}
-
-// Up to eight gauges, each of which flows into one of the next three.
-fn made_up_river(edit rng: random.Rng) -> River {
-  count = rng.between(2, 8)
-  var inflows = List.filled(count, List<Inflow>())
-  for from in 0..count - 1 {
-    below = rng.between(from + 1, min(from + 3, count - 1))
-    inflows[below].push(Inflow { from, travel: u32(rng.below(4)) })
-  }
-
-  sites = List.filled_by(count, id => {
-    station = Station { id, tolerance: rng.below(20), inflows: inflows[id], withdrawals: [] }
-    var site = Site { name: "G{id}", station }
-    if rng.below(2) == 0 { site.meter_off = made_up_windows(edit rng) }
-    if station.inflows.is_empty() {
-      site.flows = [Rate { liters: 5000 + rng.below(5000), hours: all_hours }]
-      site.releases = made_up_rates(edit rng)
-    } else {
-      site.station.withdrawals = made_up_rates(edit rng)
-      site.leaks = made_up_rates(edit rng)
-    }
-
-    site
-  })
-
-  River { hours: run_hours, sites }
-}
-
-// Every outage is over when the last reading has been taken.
-fn made_up_faults(count: Size, edit rng: random.Rng) -> Faults {
-  var outages = List<(Outage, Window)>()
-  for hours in made_up_windows(edit rng) { outages.push((:radio(rng.below(count)), hours)) }
-  for hours in made_up_windows(edit rng) + made_up_windows(edit rng) {
-    outages.push((:link(rng.below(count), rng.below(count)), hours))
-  }
-
-  Faults { drop: rng.below(40), repeat: rng.below(60), max_delay: u32(rng.below(4)), outages }
-}
-
-fn liters_in(rates: [Rate], hour: Hour) -> Liters {
-  rates.filter(rate => rate.hours.first <= hour <= rate.hours.last).sum(rate => rate.liters)
-}
-
-// The sums for one stretch. Its gauges are in the order of their ids.
-data Tally {
-  sources: List<GaugeId> = [],
-  bridged: List<GaugeId> = [],
-  inflow: Liters = 0,
-  tolerance: Liters = 0,
-  withdrawn: Liters = 0,
-  leaked: Liters = 0,
-}
-
-// Visits each gauge above `bottom` once, going upstream. Returns none if there can be no balance.
-fn Simulation.tally(
-  self,
-  bottom: GaugeId,
-  hour: Hour,
-  is_silent: fn(GaugeId, Hour) -> Bool,
-) -> Tally? {
-  var tally = Tally {}, passed_at = Map.of_pairs([(bottom, hour)])
-  for id in reverse 0..=bottom {
-    at = passed_at.get(id) else continue
-    site = @river.sites[id]
-    if at < 0 { return none }
-    if id != bottom and not is_silent(id, at) {
-      tally.sources.insert(0, id)
-      tally.inflow += (try @gauges[id].logbook.entries[at]).liters
-      tally.tolerance += site.station.tolerance
-      continue
-    }
-
-    if site.station.inflows.is_empty() { return none }
-    if id != bottom { tally.bridged.insert(0, id) }
-    tally.withdrawn += liters_in(site.station.withdrawals, at)
-    tally.leaked += liters_in(site.leaks, at)
-    for inflow in site.station.inflows { passed_at[inflow.from] = at - inflow.travel }
-  }
-
-  tally
-}
-
-fn Simulation.is_meter_off(self, gauge: GaugeId, hour: Hour) -> Bool {
-  @river.sites[gauge].meter_off.any(window => window.first <= hour <= window.last)
-}
+fn Simulation.model(self) -> Model { Model { river: @river, gauges: @gauges } }
 
 fn Simulation.expect_match(self, gauge: GaugeId, hour: Hour, finding: Finding, model: Tally?) {
-  expect (finding is :no_reading) == @is_meter_off(gauge, hour)
+  expect (finding is :no_reading) == @model().is_meter_off(gauge, hour)
   match finding {
     :no_reading => {}
     :untraced(_) => expect model is none
@@ -131,14 +35,8 @@ fn Simulation.expect_ledger(self, gauge: GaugeId, is_silent: fn(GaugeId, Hour) -
     posted = @gauges[gauge].ledger.get(hour)
     expect (posted is none) == (inflows.is_empty() or inflows.any(each => each.travel > hour))
     finding = posted else continue
-    @expect_match(gauge, hour, finding, @tally(gauge, hour, is_silent))
+    @expect_match(gauge, hour, finding, @model().tally(gauge, hour, is_silent))
   }
-}
-
-fn finished(scenario: Scenario, seed: Int) -> Simulation {
-  var run = Simulation(scenario, seed)
-  while run.step() is not none {}
-  run
 }
 
 test "every posting is right for the stretch that it names, whatever the network does" (
@@ -156,7 +54,7 @@ test "every posting is right for the stretch that it names, whatever the network
       expect posting.is_revision == (earlier is not none) and earlier != posting.finding
 
       :balance(stretch, _) = posting.finding else continue
-      model = run.tally(posting.gauge, posting.hour, (id, _) => stretch.bridged.has(id))
+      model = run.model().tally(posting.gauge, posting.hour, (id, _) => stretch.bridged.has(id))
       run.expect_match(posting.gauge, posting.hour, posting.finding, model)
     }
   }
@@ -173,7 +71,7 @@ test "once the network recovers, the ledgers are those of a perfect network" (se
   perfect = finished(Scenario { river }, seed)
   for id, gauge in run.gauges {
     expect gauge.ledger == perfect.gauges[id].ledger
-    run.expect_ledger(id, (above, hour) => run.is_meter_off(above, hour))
+    run.expect_ledger(id, (above, hour) => run.model().is_meter_off(above, hour))
   }
 }
 

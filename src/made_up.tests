@@ -1,0 +1,63 @@
+// Random rivers and faults, for the tests of several modules.
+import random
+import ./network { Faults, Outage }
+import ./river { River, Site }
+import ./simulation { Scenario, Simulation }
+import ./station { Inflow, Rate, Station, Window, all_hours }
+
+pub const run_hours = 24
+
+fn made_up_windows(edit rng: random.Rng) -> List<Window> {
+  List.filled_by(rng.below(3), _ => {
+    first = rng.below(run_hours)
+    Window { first, last: rng.between(first, run_hours - 1) }
+  })
+}
+
+fn made_up_rates(edit rng: random.Rng) -> List<Rate> {
+  made_up_windows(edit rng).map(hours => Rate { liters: rng.below(100), hours })
+}
+
+// Up to eight gauges, each of which flows into one of the next three.
+pub fn made_up_river(edit rng: random.Rng) -> River {
+  count = rng.between(2, 8)
+  var inflows = List.filled(count, List<Inflow>())
+  for from in 0..count - 1 {
+    below = rng.between(from + 1, min(from + 3, count - 1))
+    inflows[below].push(Inflow { from, travel: u32(rng.below(4)) })
+  }
+
+  sites = List.filled_by(count, id => {
+    station = Station { id, tolerance: rng.below(20), inflows: inflows[id], withdrawals: [] }
+    var site = Site { name: "G{id}", station }
+    if rng.below(2) == 0 { site.meter_off = made_up_windows(edit rng) }
+    if station.inflows.is_empty() {
+      site.flows = [Rate { liters: 5000 + rng.below(5000), hours: all_hours }]
+      site.releases = made_up_rates(edit rng)
+    } else {
+      site.station.withdrawals = made_up_rates(edit rng)
+      site.leaks = made_up_rates(edit rng)
+    }
+
+    site
+  })
+
+  River { hours: run_hours, sites }
+}
+
+// Every outage is over when the last reading has been taken.
+pub fn made_up_faults(count: Size, edit rng: random.Rng) -> Faults {
+  var outages = List<(Outage, Window)>()
+  for hours in made_up_windows(edit rng) { outages.push((:radio(rng.below(count)), hours)) }
+  for hours in made_up_windows(edit rng) + made_up_windows(edit rng) {
+    outages.push((:link(rng.below(count), rng.below(count)), hours))
+  }
+
+  Faults { drop: rng.below(40), repeat: rng.below(60), max_delay: u32(rng.below(4)), outages }
+}
+
+pub fn finished(scenario: Scenario, seed: Int) -> Simulation {
+  var run = Simulation(scenario, seed)
+  while run.step() is not none {}
+  run
+}

@@ -1,0 +1,55 @@
+// A model of the balances that sees everything, and calls none of the gauges' code.
+import ./balance { Liters }
+import ./gauge { Gauge }
+import ./river { River }
+import ./station { GaugeId, Hour, Rate }
+
+fn liters_in(rates: [Rate], hour: Hour) -> Liters {
+  rates.filter(rate => rate.hours.first <= hour <= rate.hours.last).sum(rate => rate.liters)
+}
+
+// The sums for one stretch. Its gauges are in the order of their ids.
+pub data Tally {
+  sources: List<GaugeId> = [],
+  bridged: List<GaugeId> = [],
+  inflow: Liters = 0,
+  tolerance: Liters = 0,
+  withdrawn: Liters = 0,
+  leaked: Liters = 0,
+}
+
+// A river, and its gauges for the sake of their logbooks.
+pub data Model { river: read River, gauges: [Gauge] }
+
+// Visits each gauge above `bottom` once, going upstream. Returns none if there can be no balance.
+pub fn Model.tally(
+  self,
+  bottom: GaugeId,
+  hour: Hour,
+  is_silent: fn(GaugeId, Hour) -> Bool,
+) -> Tally? {
+  var tally = Tally {}, passed_at = Map.of_pairs([(bottom, hour)])
+  for id in reverse 0..=bottom {
+    at = passed_at.get(id) else continue
+    site = @river.sites[id]
+    if at < 0 { return none }
+    if id != bottom and not is_silent(id, at) {
+      tally.sources.insert(0, id)
+      tally.inflow += (try @gauges[id].logbook.entries[at]).liters
+      tally.tolerance += site.station.tolerance
+      continue
+    }
+
+    if site.station.inflows.is_empty() { return none }
+    if id != bottom { tally.bridged.insert(0, id) }
+    tally.withdrawn += liters_in(site.station.withdrawals, at)
+    tally.leaked += liters_in(site.leaks, at)
+    for inflow in site.station.inflows { passed_at[inflow.from] = at - inflow.travel }
+  }
+
+  tally
+}
+
+pub fn Model.is_meter_off(self, gauge: GaugeId, hour: Hour) -> Bool {
+  @river.sites[gauge].meter_off.any(window => window.first <= hour <= window.last)
+}
