@@ -14,17 +14,28 @@ fn made_up_windows(edit rng: random.Rng) -> List<Window> {
   })
 }
 
+// Some rates are constant, and some outlast the run or only begin after it.
 fn made_up_rates(edit rng: random.Rng) -> List<Rate> {
-  made_up_windows(edit rng).map(hours => Rate { liters: rng.below(100), hours })
+  made_up_windows(edit rng).map(window => {
+    hours = match rng.below(8) {
+      0 => all_hours
+      1 => Window { ..window, last: all_hours.last }
+      2 => Window { first: window.first + run_hours / 2, last: window.last + run_hours / 2 }
+      else => window
+    }
+
+    Rate { liters: rng.below(100), hours }
+  })
 }
 
-// Up to eight gauges, each of which flows into one of the next three.
+// Up to eight gauges. Each flows into one of the next three, or now and then into the sea.
 pub fn made_up_river(edit rng: random.Rng) -> River {
   count = rng.between(2, 8)
   var inflows = List.filled(count, List<Inflow>())
   for from in 0..count - 1 {
-    below = rng.between(from + 1, min(from + 3, count - 1))
-    inflows[below].push(Inflow { from, travel: u32(rng.below(4)) })
+    if from > 0 and rng.below(8) == 0 { continue }
+    edit below = inflows[rng.between(from + 1, min(from + 3, count - 1))]
+    below.insert(rng.between(0, below.size), Inflow { from, travel: u32(rng.below(4)) })
   }
 
   sites = List.filled_by(count, id => {
@@ -37,6 +48,7 @@ pub fn made_up_river(edit rng: random.Rng) -> River {
     } else {
       site.station.withdrawals = made_up_rates(edit rng)
       site.leaks = made_up_rates(edit rng)
+      if rng.below(3) == 0 { site.flows = made_up_rates(edit rng) }
     }
 
     site

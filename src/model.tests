@@ -15,7 +15,7 @@ pub data Tally {
   inflow: Liters = 0,
   tolerance: Liters = 0,
   withdrawn: Liters = 0,
-  leaked: Liters = 0,
+  leaked: Liters = 0,  // what really went missing, less any undeclared gains
 }
 
 // A river, and its gauges for the sake of their logbooks.
@@ -43,7 +43,7 @@ pub fn Model.tally(
     if site.station.inflows.is_empty() { return none }
     if id != bottom { tally.bridged.insert(0, id) }
     tally.withdrawn += liters_in(site.station.withdrawals, at)
-    tally.leaked += liters_in(site.leaks, at)
+    tally.leaked += liters_in(site.leaks, at) - liters_in(site.flows, at)
     for inflow in site.station.inflows { passed_at[inflow.from] = at - inflow.travel }
   }
 

@@ -24,6 +24,7 @@ fn Simulation.expect_match(self, gauge: GaugeId, hour: Hour, finding: Finding, m
       expect (missing.liters - tally.leaked).abs() <= missing.tolerance
       if tally.leaked == 0 { expect balance.verdict() == :balanced }
       if tally.leaked > 2 * missing.tolerance { expect balance.verdict() == :loss }
+      if -tally.leaked > 2 * missing.tolerance { expect balance.verdict() == :gain }
     }
   }
 }
