@@ -73,3 +73,11 @@ pub fn finished(scenario: Scenario, seed: Int) -> Simulation {
   while run.step() is not none {}
   run
 }
+
+// The run may end before the network has recovered, so some hours stay bridged or unknown.
+pub fn made_up_scenario(seed: Int) -> Scenario {
+  var rng = random.new(seed)
+  river = made_up_river(edit rng)
+  faults = made_up_faults(river.sites.size, edit rng)
+  Scenario { river, faults, patience: u32(rng.below(4)), linger: u32(rng.below(4)) }
+}

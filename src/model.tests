@@ -1,5 +1,6 @@
 // A model of the balances that sees everything, and calls none of the gauges' code.
 import ./balance { Liters }
+import ./finding { Finding }
 import ./gauge { Gauge }
 import ./river { River }
 import ./station { GaugeId, Hour, Rate }
@@ -52,4 +53,29 @@ pub fn Model.tally(
 
 pub fn Model.is_meter_off(self, gauge: GaugeId, hour: Hour) -> Bool {
   @river.sites[gauge].meter_off.any(window => window.first <= hour <= window.last)
+}
+
+// The numbers that are printed of a balance, for one hour or for several.
+pub data Figures {
+  expected: Int = 0,
+  inflow_tolerance: Int = 0,
+  missing: Int = 0,
+  combined_tolerance: Int = 0,
+}
+
+pub fn Figures.add(edit self, other: Figures) {
+  @expected += other.expected
+  @inflow_tolerance += other.inflow_tolerance
+  @missing += other.missing
+  @combined_tolerance += other.combined_tolerance
+}
+
+pub fn figures_of(finding: Finding) -> Figures? {
+  :balance(_, balance) = finding else return none
+  Figures {
+    expected: Int(balance.inflow.liters - balance.withdrawn),
+    inflow_tolerance: Int(balance.inflow.tolerance),
+    missing: Int(balance.inflow.liters - balance.withdrawn - balance.measured.liters),
+    combined_tolerance: Int(balance.inflow.tolerance + balance.measured.tolerance),
+  }
 }

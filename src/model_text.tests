@@ -1,0 +1,76 @@
+// What the command should print, written from README.md. It shares no wording with the program.
+import ./finding { Finding }
+import ./gauge { Gauge }
+import ./model { Figures, figures_of }
+import ./river { River }
+import ./station { GaugeId, Hour }
+
+fn verdict(figures: Figures?) -> Str {
+  known = figures else return "unknown"
+  if known.missing.abs() <= known.combined_tolerance { return "balanced" }
+  if known.missing > 0 { "LOSS" } else { "GAIN" }
+}
+
+fn shortfall(figures: Figures) -> Text {
+  side = if figures.missing < 0 { "over" } else { "short" }
+  "{figures.missing.abs().with_commas()} ± {figures.combined_tolerance.with_commas()} L {side}"
+}
+
+fn period(first: Hour, last: Hour) -> Text {
+  if last > first { "hours {first}-{last}" } else { "hour {first}" }
+}
+
+fn row(hours: Str, figures: Figures?, details: Str) -> Text {
+  "  " + hours.pad_end(15) + " " + verdict(figures).pad_end(10) + details + "\n"
+}
+
+fn names(river: River, gauges: [GaugeId]) -> List<Text> { gauges.map(id => river.sites[id].name) }
+
+fn subject(river: River, gauge: GaugeId, finding: Finding) -> Text {
+  name = river.sites[gauge].name
+  match finding {
+    :no_reading => "{name} has no reading of its own"
+    :untraced(silent) => "{name} has no reading from " + names(river, silent).join(" or ")
+    :balance(stretch, _) => {
+      var text = names(river, stretch.sources).join(" + ") + " > {name}"
+      for at, bridged in names(river, stretch.bridged) {
+        text += if at == 0 { ", spanning {bridged}" } else { " and {bridged}" }
+      }
+
+      text
+    }
+  }
+}
+
+// Goes by the gauges' ledgers, which simulation.tests compares with the river itself.
+pub fn final_balances(river: River, gauges: [Gauge]) -> Text {
+  var text = "Final balances\n"
+  for id, gauge in gauges {
+    var first: Hour? = none, sum = Figures {}
+    for hour in 0..Int(river.hours) {
+      finding = gauge.ledger.get(hour) else continue
+      first = first else hour
+      figures = figures_of(finding)
+      if figures is some(hourly) { sum.add(hourly) }
+
+      stretch = subject(river, id, finding)
+      if gauge.ledger.get(hour + 1) is some(next)
+          and subject(river, id, next) == stretch
+          and verdict(figures_of(next)) == verdict(figures) {
+        continue
+      }
+
+      hours = period(first else hour, hour)
+      text += if figures is none {
+        row(hours, none, stretch)
+      } else {
+        row(hours, sum, "{stretch}: {shortfall(sum)}")
+      }
+
+      first = none
+      sum = Figures {}
+    }
+  }
+
+  text
+}
