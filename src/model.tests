@@ -79,3 +79,32 @@ pub fn figures_of(finding: Finding) -> Figures? {
     combined_tolerance: Int(balance.inflow.tolerance + balance.measured.tolerance),
   }
 }
+
+// The hours that water takes from a dam to a gauge, or none if it never gets there.
+pub fn Model.travel(self, dam: GaugeId, gauge: GaugeId) -> Hour? {
+  if gauge == dam { return 0 }
+  for inflow in @river.sites[gauge].station.inflows {
+    if @travel(dam, inflow.from) is some(hours) { return hours + inflow.travel }
+  }
+
+  none
+}
+
+// One hour's figures for the whole way from a dam to a gauge, or none if a reading is lacking.
+pub fn Model.delivered(self, dam: GaugeId, gauge: GaugeId, hour: Hour) -> Figures? {
+  measured = try @gauges[gauge].logbook.entries[hour]
+  tally = try @tally(gauge, hour, (id, at) => {
+    @is_meter_off(id, at) or (id != dam and @travel(dam, id) is not none)
+  })
+
+  figures = Figures {
+    expected: Int(tally.inflow - tally.withdrawn),
+    inflow_tolerance: Int(tally.tolerance),
+    missing: Int(tally.inflow - tally.withdrawn - measured.liters),
+    combined_tolerance: Int(tally.tolerance) + @river.sites[gauge].station.tolerance,
+  }
+
+  // The model itself has to agree with what really leaked on the way.
+  expect (figures.missing - tally.leaked).abs() <= figures.combined_tolerance
+  figures
+}

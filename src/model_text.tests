@@ -1,7 +1,7 @@
 // What the command should print, written from README.md. It shares no wording with the program.
 import ./finding { Finding }
 import ./gauge { Gauge }
-import ./model { Figures, figures_of }
+import ./model { Figures, Model, figures_of }
 import ./river { River }
 import ./station { GaugeId, Hour }
 
@@ -73,4 +73,41 @@ pub fn final_balances(river: River, gauges: [Gauge]) -> Text {
   }
 
   text
+}
+
+pub fn releases(river: River, gauges: [Gauge]) -> Text {
+  model = Model { river, gauges }
+  var text = ""
+  for dam, site in river.sites {
+    for release in site.releases {
+      hours = List.filled_by(river.hours, hour => hour).filter(hour => release.hours.has(hour))
+      first = hours.first() else continue
+      text += "\nRelease of {release.liters.with_commas()} L an hour from {site.name}, "
+      text += period(first, hours[hours.size - 1]) + "\n"
+      for gauge in dam + 1..river.sites.size {
+        travel = model.travel(dam, gauge) else continue
+        text += delivery(model, dam, gauge, hours.map(hour => hour + travel))
+      }
+    }
+  }
+
+  text
+}
+
+fn delivery(model: Model, dam: GaugeId, gauge: GaugeId, arrival: [Hour]) -> Text {
+  name = model.river.sites[gauge].name
+  hours = arrival.filter(hour => hour < model.river.hours)
+  last =
+    hours.last() else return row("from hour {arrival[0]}", none, "{name} gets it after the run")
+
+  hourly = hours.filter_map(hour => model.delivered(dam, gauge, hour))
+  if hourly.is_empty() {
+    return row(period(hours[0], last), none, "{name} has no balance")
+  }
+
+  var sum = Figures {}
+  for figures in hourly { sum.add(figures) }
+  due = "{sum.expected.with_commas()} ± {sum.inflow_tolerance.with_commas()} L"
+  note = if hourly.size == hours.size { "" } else { " (in {hourly.size} of these hours)" }
+  row(period(hours[0], last), sum, "{name} should get {due} in all, and is {shortfall(sum)}{note}")
 }
