@@ -62,7 +62,8 @@ pub fn made_up_faults(count: Size, edit rng: random.Rng) -> Faults {
   var outages = List<(Outage, Window)>()
   for hours in made_up_windows(edit rng) { outages.push((:radio(rng.below(count)), hours)) }
   for hours in made_up_windows(edit rng) + made_up_windows(edit rng) {
-    outages.push((:link(rng.below(count), rng.below(count)), hours))
+    one = rng.below(count)
+    outages.push((:link(one, (one + rng.between(1, count - 1)) % count), hours))
   }
 
   Faults { drop: rng.below(40), repeat: rng.below(60), max_delay: u32(rng.below(4)), outages }
@@ -80,4 +81,42 @@ pub fn made_up_scenario(seed: Int) -> Scenario {
   river = made_up_river(edit rng)
   faults = made_up_faults(river.sites.size, edit rng)
   Scenario { river, faults, patience: u32(rng.below(4)), linger: u32(rng.below(4)) }
+}
+
+// Writes a scenario as a river file.
+pub fn file_of(scenario: Scenario) -> Text {
+  faults = scenario.faults
+  sites = scenario.river.sites
+  var text = "hours {scenario.river.hours}\npatience {scenario.patience}\n"
+  text += "linger {scenario.linger}\ndelay {faults.max_delay}\n"
+  text += "drop {faults.drop}%\nrepeat {faults.repeat}%\n"
+  for site in sites {
+    text += "gauge {site.name} tolerance {site.station.tolerance}"
+    for inflow in site.station.inflows { text += " from {sites[inflow.from].name} {inflow.travel}" }
+    text += "\n"
+    text += lines_of("flow {site.name}", site.flows)
+    text += lines_of("release {site.name}", site.releases)
+    text += lines_of("withdraw {site.name}", site.station.withdrawals)
+    text += lines_of("leak {site.name}", site.leaks)
+    for hours in site.meter_off { text += line_of("meter-off {site.name}", hours) }
+  }
+
+  for (outage, hours) in faults.outages {
+    text += match outage {
+      :radio(gauge) => line_of("radio-off {sites[gauge].name}", hours)
+      :link(one, other) => line_of("cut {sites[one].name} {sites[other].name}", hours)
+    }
+  }
+
+  text
+}
+
+fn lines_of(start: Str, rates: [Rate]) -> Text {
+  rates.map(rate => line_of("{start} {rate.liters}", rate.hours)).join("")
+}
+
+fn line_of(start: Str, hours: Window) -> Text {
+  if hours == all_hours { return "{start}\n" }
+  if hours.last == all_hours.last { return "{start} hours {hours.first}-\n" }
+  "{start} hours {hours.first}-{hours.last}\n"
 }

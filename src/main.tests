@@ -1,5 +1,7 @@
 // These tests run the real main on a simulated machine.
 import server/scenarios { CommandResult, run_command }
+import ./made_up { file_of, made_up_scenario }
+import ./model_text
 
 // Runs a test's commands on a machine whose file `river` holds this text.
 fn with_river(text: Str, scene: fn()) {
@@ -59,6 +61,56 @@ test "balances are printed as they're posted, and revised" with scenarios {
     ending = run_command("river --summary").stdout
     expect ending.starts_with(silent_mill_summary)
     expect run_command("river") == CommandResult { stdout: "{silent_mill_journal}\n{ending}" }
+  })
+}
+
+test "all that's printed of a made-up river is what the model says" (seed: u16) with scenarios {
+  scenario = made_up_scenario(seed)
+  river = scenario.river
+  var simulation = Simulation(scenario, seed), rows = List<Text>()
+  while simulation.step() is some(postings) {
+    for posting in postings {
+      rows.push(model_text.journal_row(river, simulation.now, posting))
+    }
+  }
+
+  ending = model_text.final_balances(river, simulation.gauges)
+    + model_text.releases(river, simulation.gauges)
+    + "\n{summary.traffic(simulation.network.traffic)}"
+
+  with_river(file_of(scenario), () => {
+    expect run_command("river --seed {seed} --summary") == CommandResult { stdout: ending }
+
+    output = run_command("river --seed {seed}").stdout
+    (table, rest) = output.cut_text("\n\n")
+    expect rest == ending
+    expect table.lines()[1..].map(row => row.words().list().join(" ")) == rows
+  })
+}
+
+test "the largest volumes add up exactly, and keep the columns straight" with scenarios {
+  most = 1 << 56
+  river = """
+    hours 200
+    gauge A tolerance 0
+    gauge B tolerance 0 from A 0
+    flow A {most}
+    release A {most}
+    leak B {most}
+    """
+
+  expected = """
+    Final balances
+      hours 0-199     LOSS      A > B: 14,411,518,807,585,587,200 ± 0 L short
+
+    Release of 72,057,594,037,927,936 L an hour from A, hours 0-199
+      hours 0-199     LOSS      B should get 28,823,037,615,171,174,400 ± 0 L in all, and is 14,411,518,807,585,587,200 ± 0 L short
+    """
+
+  with_river(river, () => {
+    output = run_command("river").stdout
+    expect output.contains(expected)
+    expect output.lines()[1].find_bytes("LOSS") == output.find_bytes("verdict")
   })
 }
 
@@ -123,6 +175,10 @@ fn expect_refusal(text: Str, message: Str) {
 
 test "a mistake in the file is reported with its line" with scenarios {
   expect_refusal("hours 1\nleak Mill 5", "line 2: no earlier line has a gauge named Mill")
+}
+
+test "what the whole file lacks is reported with no line" with scenarios {
+  expect_refusal("", "there's no `hours` line")
 }
 
 test "a river that runs dry is refused before anything is printed" with scenarios {

@@ -1,5 +1,5 @@
 // What the command should print, written from README.md. It shares no wording with the program.
-import ./finding { Finding }
+import ./finding { Finding, Posting }
 import ./gauge { Gauge }
 import ./model { Figures, Model, figures_of }
 import ./river { River }
@@ -110,4 +110,26 @@ fn delivery(model: Model, dam: GaugeId, gauge: GaugeId, arrival: [Hour]) -> Text
   due = "{sum.expected.with_commas()} ± {sum.inflow_tolerance.with_commas()} L"
   note = if hourly.size == hours.size { "" } else { " (in {hourly.size} of these hours)" }
   row(period(hours[0], last), sum, "{name} should get {due} in all, and is {shortfall(sum)}{note}")
+}
+
+// A row of the journal, with one space between its columns.
+pub fn journal_row(river: River, now: Hour, posting: Posting) -> Text {
+  figures = figures_of(posting.finding)
+  var volumes = "- - - - - -"
+  if posting.finding is :balance(_, balance) and figures is some(known) {
+    volumes = [
+      Int(balance.inflow.liters),
+      Int(balance.withdrawn),
+      known.expected,
+      Int(balance.measured.liters),
+      known.missing,
+      known.combined_tolerance,
+    ]
+      .map(liters => liters.with_commas())
+      .join(" ")
+  }
+
+  stretch = subject(river, posting.gauge, posting.finding)
+  note = if posting.is_revision { " (revised)" } else { "" }
+  "{now} {posting.hour} {volumes} {verdict(figures)} {stretch}{note}"
 }

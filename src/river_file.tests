@@ -1,3 +1,4 @@
+import ./made_up { file_of, made_up_scenario }
 import ./network { Faults }
 
 const every_kind_of_line = """
@@ -60,6 +61,11 @@ test "every kind of line is read" {
     patience: 1,
     linger: 5,
   }
+}
+
+test "any scenario reads back as it was written" (seed: Int) {
+  scenario = made_up_scenario(seed)
+  expect parse(file_of(scenario)) == scenario
 }
 
 // Returns the complaint about a fourth line.

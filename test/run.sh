@@ -29,5 +29,11 @@ expect_text err 'line 1: expected a whole number of hours'
 expect_exit 2 "$PROGRAM" missing
 expect_text err 'no such file or folder'
 
+expect_exit 2 "$PROGRAM" --seed many
+expect_text err '--seed'
+
+expect_exit 3 sh -c '"$PROGRAM" > /dev/full'
+expect_text err 'the output is incomplete'
+
 expect_exit 0 "$PROGRAM" --help
 expect_text out usage
