@@ -30,8 +30,36 @@ pub data Balance {
   measured: Volume,   // what the gauge at the bottom measured
 }
 
+// What a balance leaves unaccounted for, and how far off its meters may be in all.
+pub spec fn Balance.shortfall(self) -> Int { @inflow.liters - @withdrawn - @measured.liters }
+pub spec fn Balance.combined_tolerance(self) -> Int { @inflow.tolerance + @measured.tolerance }
+
+pub spec fn Balance.deserved_verdict(self) -> Verdict {
+  if @shortfall() > @combined_tolerance() { return :loss }
+  if -@shortfall() > @combined_tolerance() { :gain } else { :balanced }
+}
+
+// Each hour counts once in each column, tolerances included.
+pub spec fn Balance.is_sum_of(self, hourly: [Balance]) -> Bool {
+  @inflow.liters == hourly.sum(each => each.inflow.liters)
+    and @inflow.tolerance == hourly.sum(each => each.inflow.tolerance)
+    and @withdrawn == hourly.sum(each => each.withdrawn)
+    and @measured.liters == hourly.sum(each => each.measured.liters)
+    and @measured.tolerance == hourly.sum(each => each.measured.tolerance)
+}
+
 // One balance for several hours together.
 pub fn total(hourly: [Balance]) -> Balance {
+  claim result.is_sum_of(hourly)
+  claim result.shortfall() == hourly.sum(each => each.shortfall())
+  claim result.combined_tolerance() == hourly.sum(each => each.combined_tolerance())
+
+  // Adding up hours that have one verdict neither raises a flag nor hides one.
+  claim if hourly.first() is some(first)
+      and every each in hourly { each.deserved_verdict() == first.deserved_verdict() } {
+    result.deserved_verdict() == first.deserved_verdict()
+  }
+
   var sum = Balance { inflow: Volume.zero(), withdrawn: 0, measured: Volume.zero() }
   for balance in hourly {
     sum.inflow = sum.inflow.plus(balance.inflow)
@@ -44,6 +72,8 @@ pub fn total(hourly: [Balance]) -> Balance {
 
 // What should have reached the bottom of the stretch.
 pub fn Balance.expected(self) -> Volume {
+  claim result.liters == @inflow.liters - @withdrawn and result.tolerance == @inflow.tolerance
+
   Volume { liters: @inflow.liters - @withdrawn, tolerance: @inflow.tolerance }
 }
 
@@ -56,10 +86,7 @@ pub fn Balance.missing(self) -> Volume {
 }
 
 pub fn Balance.verdict(self) -> Verdict {
-  spec shortfall = @inflow.liters - @withdrawn - @measured.liters
-  spec combined_tolerance = @inflow.tolerance + @measured.tolerance
-  claim (result is :loss) == (shortfall > combined_tolerance)
-  claim (result is :gain) == (-shortfall > combined_tolerance)
+  claim result == @deserved_verdict()
 
   // Whatever the true volumes were, a flag is never a false alarm.
   claim every entered: Int, left: Int {
