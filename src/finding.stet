@@ -1,7 +1,9 @@
 // What a gauge concludes about the stretch above it.
 import ./balance { Balance, Volume }
 import ./station { GaugeId, Hour, Station }
-import ./stretch_rules { is_traced, total_above }
+import ./stretch_rules {
+  is_traced, is_traced_at, passages, silent_among, sources_among, total_above,
+}
 import ./upstream { Upstream }
 
 // A stretch runs from its sources down to the gauge that balances it, past any bridged gauges.
@@ -22,6 +24,19 @@ pub fn find(known: Upstream, station: Station, hour: Hour, reading: Volume?) -> 
       and balance.inflow.liters == total_above(known, :inflow, station, hour)
       and balance.inflow.tolerance == total_above(known, :tolerance, station, hour)
       and balance.withdrawn == total_above(known, :withdrawn, station, hour)
+  }
+
+  claim if result is :balance(stretch, _) {
+    stretch.sources == sources_among(known, passages(known, station, hour))
+      and stretch.bridged == silent_among(known, passages(known, station, hour))
+  }
+
+  claim (result is :no_reading) == (reading is none)
+  claim if result is :untraced(neighbors) {
+    neighbors
+      == station.inflows
+        .filter(each => not is_traced_at(known, each.from, hour - each.travel))
+        .map(each => each.from)
   }
 
   measured = reading else return :no_reading

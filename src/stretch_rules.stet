@@ -70,3 +70,38 @@ pub spec fn total_at(known: Upstream, column: Column, gauge: Size, hour: Int) ->
   silent = known.stations.get(gauge) else return 0
   total_with(known, column, silent, hour, silent.inflows.size)
 }
+
+// A gauge above the bottom of a stretch, and the hour in which the stretch's water passed it.
+pub spec data Passage { gauge: Size, hour: Int }
+
+// Every gauge that's met on the way up from a station, as far as the first reading on each branch.
+pub spec fn passages(known: Upstream, station: Station, hour: Int) -> [Passage] {
+  passages_with(known, station, hour, station.inflows.size)
+}
+
+// The same, with only the first `count` tributaries.
+pub spec fn passages_with(known: Upstream, station: Station, hour: Int, count: Int) -> [Passage] {
+  decreases (station.id, 0, max(count, 0))
+
+  if not 0 < count <= station.inflows.size { return [] }
+  last = station.inflows[count - 1]
+  passages_with(known, station, hour, count - 1) + passages_at(known, last.from, hour - last.travel)
+}
+
+pub spec fn passages_at(known: Upstream, gauge: Size, hour: Int) -> [Passage] {
+  decreases (gauge, 1, 0)
+
+  here = Passage { gauge, hour }
+  if heard(known, gauge, hour) is not none { return [here] }
+  silent = known.stations.get(gauge) else return [here]
+  passages_with(known, silent, hour, silent.inflows.size) + [here]
+}
+
+// The gauges that were heard from for the hour in which the water passed them.
+pub spec fn sources_among(known: Upstream, met: [Passage]) -> [Size] {
+  met.filter(each => heard(known, each.gauge, each.hour) is not none).map(each => each.gauge)
+}
+
+pub spec fn silent_among(known: Upstream, met: [Passage]) -> [Size] {
+  met.filter(each => heard(known, each.gauge, each.hour) is none).map(each => each.gauge)
+}

@@ -5,7 +5,10 @@
 import ./balance { Liters, Volume }
 import ./logbook { Excerpt, Logbook }
 import ./station { GaugeId, Hour, Station, total_in_hour }
-import ./stretch_rules { heard, is_traced, is_traced_at, total_above, total_at, total_with }
+import ./stretch_rules {
+  heard, is_traced, is_traced_at, passages, passages_at, passages_with, silent_among, sources_among,
+  total_above, total_at, total_with,
+}
 
 // The water that should pass a place in one hour, going by the nearest readings above it.
 pub data Account {
@@ -57,6 +60,8 @@ pub fn Upstream.arriving(self, station: Station, hour: Hour) -> Account? {
     account.inflow.liters == total_above(self, :inflow, station, hour)
       and account.inflow.tolerance == total_above(self, :tolerance, station, hour)
       and account.withdrawn == total_above(self, :withdrawn, station, hour)
+      and account.sources == sources_among(self, passages(self, station, hour))
+      and account.bridged == silent_among(self, passages(self, station, hour))
   }
 
   if station.inflows.is_empty() { return none }
@@ -70,6 +75,8 @@ pub fn Upstream.arriving(self, station: Station, hour: Hour) -> Account? {
     invariant account.inflow.liters == total_with(self, :inflow, station, hour, done)
     invariant account.inflow.tolerance == total_with(self, :tolerance, station, hour, done)
     invariant account.withdrawn == total_with(self, :withdrawn, station, hour, done)
+    invariant account.sources == sources_among(self, passages_with(self, station, hour, done))
+    invariant account.bridged == silent_among(self, passages_with(self, station, hour, done))
 
     account.include(try @passing(inflow.from, hour - inflow.travel))
   }
@@ -84,6 +91,8 @@ pub fn Upstream.passing(self, gauge: GaugeId, hour: Hour) -> Account? {
     account.inflow.liters == total_at(self, :inflow, gauge, hour)
       and account.inflow.tolerance == total_at(self, :tolerance, gauge, hour)
       and account.withdrawn == total_at(self, :withdrawn, gauge, hour)
+      and account.sources == sources_among(self, passages_at(self, gauge, hour))
+      and account.bridged == silent_among(self, passages_at(self, gauge, hour))
   }
 
   if @reading(gauge, hour) is some(volume) { return Account { inflow: volume, sources: [gauge] } }
