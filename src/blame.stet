@@ -1,5 +1,5 @@
 // Proves that a loss is put down to the right stretch: the gauges that a balance names enclose one
-// unbroken piece of the river, and its figures come from those gauges alone, each of them once.
+// unbroken piece of the river, and its figures come from those gauges alone.
 import ./balance { Volume }
 import ./finding { Stretch, find }
 import ./station { Station }
@@ -10,12 +10,8 @@ spec fn names(stretch: Stretch, gauge: Size) -> Bool {
   stretch.sources.has(gauge) or stretch.bridged.has(gauge)
 }
 
-spec fn flows_into(gauge: Size, station: Station) -> Bool {
-  any inflow in station.inflows { inflow.from == gauge }
-}
-
 spec fn flows_into_silent(known: Upstream, gauge: Size, silent: Size) -> Bool {
-  known.stations.get(silent) is some(station) and flows_into(gauge, station)
+  known.stations.get(silent) is some(station) and station.is_fed_by(gauge)
 }
 
 // No tributary is left out of a stretch, and no gauge from elsewhere is blamed with it.
@@ -28,7 +24,7 @@ pub proof fn a_stretch_is_unbroken(
 ) {
   claim if find(known, station, hour, reading) is :balance(stretch, _) {
     names(stretch, gauge)
-      == (flows_into(gauge, station)
+      == (station.is_fed_by(gauge)
         or any silent in stretch.bridged { flows_into_silent(known, gauge, silent) })
   }
 

@@ -17,6 +17,17 @@ pub data Site {
 // A gauge's id is its position in `sites`.
 pub data River { hours: u32, sites: List<Site> }
 
+// Each gauge has its position as its id, and flows into at most one gauge, by one `from`.
+pub spec fn River.never_forks(self) -> Bool {
+  every id, site in @sites {
+    site.station.id == id
+      and site.station.inflows.all_distinct(inflow => inflow.from)
+      and every earlier in @sites[..id] {
+        every inflow in site.station.inflows { not earlier.station.is_fed_by(inflow.from) }
+      }
+  }
+}
+
 pub data RunsDry { gauge: GaugeId, hour: Hour }
 
 // The liters that really pass one gauge. Before hour 0 the river is steady.

@@ -15,8 +15,14 @@ type Parser {
   has_outlet: Set<GaugeId> = Set(),  // gauges that already flow into another
   settings: Set<Text> = Set(),       // those that have been set so far
 }
+  claim @scenario.river.never_forks()
+  claim every site in @scenario.river.sites {
+    every inflow in site.station.inflows { @has_outlet.has(inflow.from) }
+  }
 
 pub fn parse(text: Str) -> Scenario {
+  claim if succeeds { result.river.never_forks() }
+
   var parser = Parser {}
   for index, line in text.lines() {
     (content, _) = line.cut('#')
@@ -97,6 +103,12 @@ fn Parser.add_gauge(edit self, name: Str, tolerance: Size, sources: [Str]) {
 
   var inflows = List<Inflow>()
   for source in sources.chunks(3) {
+    invariant inflows.all_distinct(inflow => inflow.from)
+    invariant every gauge in old @has_outlet { @has_outlet.has(gauge) }
+    invariant every inflow in inflows {
+      @has_outlet.has(inflow.from) and not (old @has_outlet).has(inflow.from)
+    }
+
     ["from", above, travel] = source else fail Mistake { message: "expected `from GAUGE HOURS`" }
     from = @id(above)
 

@@ -43,6 +43,10 @@ pub data Station {
   withdrawals: List<Rate>,  // declared for the stretch just above this gauge
 } where every inflow in inflows { inflow.from < id }
 
+pub spec fn Station.is_fed_by(self, gauge: Int) -> Bool {
+  any inflow in @inflows { inflow.from == gauge }
+}
+
 // The first hour whose water all passed the upstream neighbors after they were switched on.
 pub fn Station.first_balanced_hour(self) -> Hour { @inflows.map(each => each.travel).max() else 0 }
 
