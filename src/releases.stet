@@ -7,14 +7,12 @@ import ./balance { Balance, total }
 import ./finding { find }
 import ./gauge { Gauge }
 import ./river { River }
-import ./station { GaugeId, Hour, Window }
+import ./route { Stop, route_from }
+import ./station { Window }
 import ./upstream { Upstream }
 import ./wording {
   discrepancy_text, hours_text, range_text, summary_row, verdict_word, with_commas,
 }
-
-// A gauge below a release, and the whole travel time to it.
-data Stop { gauge: GaugeId, travel: Hour }
 
 pub fn report(river: River, gauges: [Gauge]) -> Text {
   var text = ""
@@ -34,18 +32,6 @@ pub fn report(river: River, gauges: [Gauge]) -> Text {
   }
 
   text
-}
-
-// Ids rise downstream, so one pass meets the stops in order.
-fn route_from(river: River, dam: GaugeId) -> List<Stop> {
-  var route = List<Stop>(), last = Stop { gauge: dam, travel: 0 }
-  for gauge, site in river.sites {
-    inflow = site.station.inflows.first_where(each => each.from == last.gauge) else continue
-    last = Stop { gauge, travel: last.travel + inflow.travel }
-    route.push(last)
-  }
-
-  route
 }
 
 fn without_readings_on(route: [Stop], gauges: [Gauge]) -> Upstream {
