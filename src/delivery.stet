@@ -1,0 +1,89 @@
+// What reached a gauge below a release, over several hours.
+import ./balance { Balance, Volume, total }
+import ./finding { find }
+import ./gauge { Gauge }
+import ./route { Stop }
+import ./station { Window }
+import ./stretch_rules { heard, is_traced, total_above }
+import ./upstream { Upstream }
+
+// The total of the hours that have a balance, and how many they are.
+pub data Delivery { whole: Balance, hour_count: Size }
+
+// What a gauge's own meter showed in an hour, if anything.
+pub spec fn logged(gauge: Gauge, hour: Int) -> Volume? {
+  if 0 <= hour < gauge.logbook.entries.size { gauge.logbook.entries[hour] } else { none }
+}
+
+// All that the gauges know between them, but for the readings of those on a release's route.
+pub fn without_readings_on(route: [Stop], gauges: [Gauge]) -> Upstream {
+  claim every id: Size, hour: Int {
+    heard(result, id, hour)
+      == if id < gauges.size and not route.any(stop => stop.gauge == id) {
+        logged(gauges[id], hour)
+      } else {
+        none
+      }
+  }
+
+  claim if every id, gauge in gauges { gauge.station.id == id } {
+    every id: Size { result.stations.get(id) == gauges.get(id)?.station }
+  }
+
+  on_route = Set.of(route.map(stop => stop.gauge))
+  var known = Upstream()
+  for id, gauge in gauges {
+    invariant every other: Size { other < id or not known.logbooks.has(other) }
+    invariant every other: Size, hour: Int {
+      heard(known, other, hour)
+        == if other < id and not on_route.has(other) { logged(gauges[other], hour) } else { none }
+    }
+
+    invariant if every at, each in gauges { each.station.id == at } {
+      every other: Size {
+        known.stations.get(other) == gauges[..id].get(other)?.station
+      }
+    }
+
+    known.add_station(gauge.station)
+    if on_route.has(id) { continue }
+    if gauge.logbook.excerpt(0) is some(readings) { known.add_excerpt(id, readings) }
+  }
+
+  known
+}
+
+// The hours in `first..end` for which the gauge has a reading, and so has every branch above it.
+pub spec fn balanced_hours(known: Upstream, gauge: Gauge, first: Int, end: Int) -> [Int] {
+  range_list(first, end).filter(hour => {
+    logged(gauge, hour) is not none and is_traced(known, gauge.station, hour)
+  })
+}
+
+// Each of these hours counts once, with all the tributaries and withdrawals of its stretch.
+pub spec fn adds_up(whole: Balance, known: Upstream, gauge: Gauge, hours: [Int]) -> Bool {
+  station = gauge.station
+  whole.inflow.liters == hours.sum(hour => total_above(known, :inflow, station, hour))
+    and whole.inflow.tolerance == hours.sum(hour => total_above(known, :tolerance, station, hour))
+    and whole.withdrawn == hours.sum(hour => total_above(known, :withdrawn, station, hour))
+    and whole.measured.liters == hours.sum(hour => logged(gauge, hour)?.liters else 0)
+    and whole.measured.tolerance == hours.sum(hour => logged(gauge, hour)?.tolerance else 0)
+}
+
+pub fn delivery_at(known: Upstream, gauge: Gauge, hours: Window) -> Delivery {
+  spec counted = balanced_hours(known, gauge, hours.first, hours.last + 1)
+  claim result.hour_count == counted.size and adds_up(result.whole, known, gauge, counted)
+
+  var hourly = List<Balance>()
+  for hour in hours.first..hours.last + 1 {
+    spec done = balanced_hours(known, gauge, hours.first, hour)
+
+    invariant hourly.size == done.size
+    invariant every at, each in hourly { adds_up(each, known, gauge, [done[at]]) }
+
+    finding = find(known, gauge.station, hour, gauge.logbook.entries[hour])
+    if finding is :balance(_, balance) { hourly.push(balance) }
+  }
+
+  Delivery { whole: total(hourly), hour_count: hourly.size }
+}
