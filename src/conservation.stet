@@ -3,7 +3,7 @@
 import ./balance { Volume }
 import ./finding { find }
 import ./station { Station }
-import ./stretch_rules { heard, is_traced, is_traced_at, total_with }
+import ./stretch_rules { heard, is_traced, is_traced_at, total_above, total_with }
 import ./upstream { Upstream }
 
 // What really came from a station's first `count` tributaries.
@@ -77,6 +77,23 @@ pub proof fn balances_tell_the_truth(
   if is_traced(known, station, hour) {
     totals_cover_the_truth(known, flow, station, hour, station.inflows.size)
   }
+}
+
+// What really went missing from the stretch is what should have arrived, less what did.
+pub proof fn the_expected_range_is_true(
+  known: Upstream,
+  flow: fn(Int, Int) -> Int,
+  station: Station,
+  hour: Int,
+) {
+  require are_meters_honest(known, flow) and is_traced(known, station, hour)
+
+  spec expected =
+    total_above(known, :inflow, station, hour) - total_above(known, :withdrawn, station, hour)
+  spec due = flow(station.id, hour) + lost_in_stretch(known, flow, station, hour)
+  claim (expected - due).abs() <= total_above(known, :tolerance, station, hour)
+
+  totals_cover_the_truth(known, flow, station, hour, station.inflows.size)
 }
 
 // By induction on the tributaries, and on the silent gauges above each.

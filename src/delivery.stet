@@ -15,8 +15,15 @@ pub spec fn logged(gauge: Gauge, hour: Int) -> Volume? {
   if 0 <= hour < gauge.logbook.entries.size { gauge.logbook.entries[hour] } else { none }
 }
 
+pub spec fn logged_liters(gauge: Gauge, hour: Int) -> Int { logged(gauge, hour)?.liters else 0 }
+
+pub spec fn logged_tolerance(gauge: Gauge, hour: Int) -> Int {
+  logged(gauge, hour)?.tolerance else 0
+}
+
 // All that the gauges know between them, but for the readings of those on a release's route.
 pub fn without_readings_on(route: [Stop], gauges: [Gauge]) -> Upstream {
+  claim every stop in route { not result.logbooks.has(stop.gauge) }
   claim every id: Size, hour: Int {
     heard(result, id, hour)
       == if id < gauges.size and not route.any(stop => stop.gauge == id) {
@@ -33,7 +40,10 @@ pub fn without_readings_on(route: [Stop], gauges: [Gauge]) -> Upstream {
   on_route = Set.of(route.map(stop => stop.gauge))
   var known = Upstream()
   for id, gauge in gauges {
-    invariant every other: Size { other < id or not known.logbooks.has(other) }
+    invariant every other: Size {
+      if known.logbooks.has(other) { other < id and not on_route.has(other) }
+    }
+
     invariant every other: Size, hour: Int {
       heard(known, other, hour)
         == if other < id and not on_route.has(other) { logged(gauges[other], hour) } else { none }
@@ -66,8 +76,8 @@ pub spec fn adds_up(whole: Balance, known: Upstream, gauge: Gauge, hours: [Int])
   whole.inflow.liters == hours.sum(hour => total_above(known, :inflow, station, hour))
     and whole.inflow.tolerance == hours.sum(hour => total_above(known, :tolerance, station, hour))
     and whole.withdrawn == hours.sum(hour => total_above(known, :withdrawn, station, hour))
-    and whole.measured.liters == hours.sum(hour => logged(gauge, hour)?.liters else 0)
-    and whole.measured.tolerance == hours.sum(hour => logged(gauge, hour)?.tolerance else 0)
+    and whole.measured.liters == hours.sum(hour => logged_liters(gauge, hour))
+    and whole.measured.tolerance == hours.sum(hour => logged_tolerance(gauge, hour))
 }
 
 pub fn delivery_at(known: Upstream, gauge: Gauge, hours: Window) -> Delivery {
