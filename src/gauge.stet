@@ -26,6 +26,10 @@ pub fn Gauge.new(take station: Station, patience: u32) -> Gauge {
 
 // Logs the next hour's reading, which is none if the meter gave none.
 pub fn Gauge.measure(edit self, reading: Liters?) {
+  claim @logbook.entries
+    == old @logbook.entries
+      + [reading.map(liters => Volume { liters, tolerance: @station.tolerance })]
+
   @stale.add(@logbook.entries.size)
   @logbook.record(reading.map(liters => Volume { liters, tolerance: @station.tolerance }))
 }
@@ -138,6 +142,19 @@ fn Gauge.note_inflows(edit self, inflows: [Inflow], onward_travel: Hour) {
 // Returns the findings that are new or have changed. Call it at the end of every hour. One that a
 // missing reading could still change is held back until the gauge's patience has run out.
 pub fn Gauge.post(edit self, now: Hour) -> List<Posting> {
+  // What's posted is what's kept, and it's worked out from all that the gauge knows by now.
+  claim every posting in result {
+    posting.gauge == @station.id
+      and 0 <= posting.hour < @logbook.entries.size
+      and posting.finding == find(@upstream, @station, posting.hour, @logbook.entries[posting.hour])
+      and @ledger.get(posting.hour) == posting.finding
+  }
+
+  // Nothing in the ledger changes unannounced.
+  claim every hour: Hour {
+    @ledger.get(hour) == (old @ledger).get(hour) or any posting in result { posting.hour == hour }
+  }
+
   @stale.add(now - @patience)
   hours = replace(edit @stale, Set()).into_list().sorted()
   if @station.inflows.is_empty() { return [] }  // A headwater has no stretch above it.

@@ -1,6 +1,9 @@
 import ./balance { Balance }
 import ./finding { Stretch }
 import ./logbook { Excerpt }
+import ./made_up { finished, made_up_scenario }
+import ./simulation { Simulation }
+import ./station { all_hours }
 
 // Three gauges in a line, an hour apart, each with two hours' patience.
 const dam = 0
@@ -139,4 +142,51 @@ test "each gauge above a silent one gets its own time to answer" {
   // The neighbor's hour 10 is overdue in hour 12. Nobody answers.
   asked = List.filled_by(16, now => gauge.requests(now).map(request => request.to).sorted())
   expect asked[11..] == [[2], [1, 2], [1, 2], [0, 1, 2], [0, 1, 2]]
+}
+
+// The proofs start from what a gauge holds, so this is what ties them to the river.
+test "a gauge only ever holds true copies of the descriptions and logbooks above it" (seed: Int) {
+  var run = Simulation(made_up_scenario(seed), seed)
+  while run.step() is not none {
+    for gauge in run.gauges {
+      for id, station in gauge.upstream.stations {
+        expect id < gauge.station.id and station == run.gauges[id].station
+      }
+
+      for id, copied in gauge.upstream.logbooks {
+        expect id < gauge.station.id
+        expect copied.entries == run.gauges[id].logbook.entries[..copied.entries.size]
+      }
+    }
+  }
+}
+
+test "a late reading revises its balances in the hour that it arrives" (seed: Int) {
+  scenario = made_up_scenario(seed)
+  var run = Simulation(scenario, seed)
+  while run.step() is not none {
+    for gauge in run.gauges {
+      if gauge.station.inflows.is_empty() { continue }
+      for hour in gauge.station.first_balanced_hour()..gauge.logbook.entries.size {
+        fresh = find(gauge.upstream, gauge.station, hour, gauge.logbook.entries[hour])
+        is_final = fresh is :no_reading or (fresh is :balance(stretch, _) and stretch.bridged == [])
+        is_due = is_final or run.now >= hour + scenario.patience
+        expect gauge.ledger.get(hour) == if is_due { fresh } else { none }
+      }
+    }
+  }
+}
+
+test "a gauge whose radio never works learns nothing, and balances nothing" (seed: Int, pick: u8) {
+  var scenario = made_up_scenario(seed)
+  id = Int(pick) % scenario.river.sites.size
+  scenario.faults.outages.push((:radio(id), all_hours))
+  run = finished(scenario, seed)
+
+  deaf = run.gauges[id]
+  expect deaf.upstream.stations.is_empty() and deaf.upstream.logbooks.is_empty()
+  expect deaf.ledger.all((_, finding) => finding is not :balance(_, _))
+  expect run.gauges.all(gauge => {
+    not gauge.upstream.stations.has(id) and not gauge.upstream.logbooks.has(id)
+  })
 }
