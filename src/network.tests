@@ -47,3 +47,23 @@ test "a delayed message is lost if it arrives in an outage" {
   on_time = network.receivers(0).size
   expect network.receivers(1).is_empty() and network.traffic.lost == 20 - on_time and on_time < 20
 }
+
+test "a message that's sent in an outage is lost, even if it would arrive after it" {
+  faults = Faults { max_delay: 1, outages: [(:radio(0), Window { first: 0, last: 0 })] }
+  var network = Network(faults, random.new(1))
+  for _ in 0..20 { network.send(note(0, 1), 0) }
+  expect network.receivers(0).is_empty() and network.receivers(1).is_empty()
+}
+
+test "every delay up to the longest happens" {
+  var network = Network(Faults { max_delay: 3 }, random.new(1))
+  for _ in 0..100 { network.send(note(0, 1), 0) }
+  for now in 0..=3 { expect not network.receivers(now).is_empty() }
+}
+
+test "0% is never, and 100% is always" {
+  (drop, lost) = each((0, 0), (100, 1000))
+  var network = Network(Faults { drop }, random.new(1))
+  for _ in 0..1000 { network.send(note(0, 1), 0) }
+  expect network.traffic == Traffic { sent: 1000, lost }
+}

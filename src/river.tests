@@ -1,3 +1,4 @@
+import ./made_up { made_up_scenario }
 import ./station { Inflow, all_hours }
 
 fn during(first: Hour, last: Hour, liters: Size) -> List<Rate> {
@@ -35,4 +36,34 @@ test "a meter uses the whole of its tolerance, but never reads below zero" {
   shown = List.filled_by(100, _ => site.read_meter(0, 1, edit noise) else panic("it's on"))
   expect Set.of(shown).into_list().sorted() == [0, 1, 2, 3]
   expect site.read_meter(3, 1, edit noise) is none
+}
+
+// Follows every drop back to where it entered the river.
+fn passing(river: River, gauge: GaugeId, hour: Hour) -> Int {
+  site = river.sites[gauge]
+  var liters = 0
+  for inflow in site.station.inflows { liters += passing(river, inflow.from, hour - inflow.travel) }
+  for (rates, sign) in [
+    (site.flows + site.releases, 1),
+    (site.station.withdrawals + site.leaks, -1),
+  ] {
+    for rate in rates {
+      is_on = if hour < 0 {
+        rate.hours == all_hours
+      } else {
+        rate.hours.first <= hour <= rate.hours.last
+      }
+
+      if is_on { liters += sign * rate.liters }
+    }
+  }
+
+  liters
+}
+
+test "every flow, release, withdrawal and leak is in the true flows, once" (seed: Int) {
+  river = made_up_scenario(seed).river
+  for gauge, flow in river.true_flows() {
+    for hour in -3..Int(river.hours) { expect flow.at(hour) == passing(river, gauge, hour) }
+  }
 }

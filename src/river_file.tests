@@ -68,9 +68,25 @@ test "any scenario reads back as it was written" (seed: Int) {
   expect parse(file_of(scenario)) == scenario
 }
 
+const two_gauges = "hours 5\ngauge A tolerance 1\ngauge B tolerance 1 from A 1\n"
+
+test "what a file leaves out is as README.md says" {
+  scenario = parse(two_gauges)
+  expect scenario.patience == 2 and scenario.linger == 24
+  expect scenario.faults == Faults { drop: 0, repeat: 0, max_delay: 0, outages: [] }
+}
+
+test "two equal lines count twice" {
+  lines = "flow A 7\nrelease A 7\nwithdraw B 7\nleak B 7\n"
+  sites = parse(two_gauges + lines + lines).river.sites
+  twice = List.filled(2, Rate { liters: 7, hours: all_hours })
+  expect sites[0].flows == twice and sites[0].releases == twice
+  expect sites[1].station.withdrawals == twice and sites[1].leaks == twice
+}
+
 // Returns the complaint about a fourth line.
 fn refusal(line: Str) -> Text {
-  _ = parse("hours 5\ngauge A tolerance 1\ngauge B tolerance 1 from A 1\n{line}") catch bad {
+  _ = parse(two_gauges + line) catch bad {
     expect bad.line == 4
     return bad.message
   }
@@ -107,6 +123,7 @@ test "other mistakes are explained" {
   expect refusal("gauge C tolerance 1 from B") == "expected `from GAUGE HOURS`"
   expect refusal("gauge C\u{1b} tolerance 1") == "a name can't contain a control character"
   expect refusal("withdraw A 1") == "A is a headwater, so there's no stretch above it"
+  expect refusal("leak A 1") == "A is a headwater, so there's no stretch above it"
   expect refusal("release B 1") == "a release has to be at a headwater, and B has gauges above it"
   expect refusal("cut A A") == "a link needs two different gauges"
   expect parse("") fails BadFile { line: none, message: "there's no `hours` line" }

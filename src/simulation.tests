@@ -1,6 +1,6 @@
 // Runs whole rivers, and compares what the gauges find with the model.
 import ./finding { Finding }
-import ./made_up { finished, made_up_faults, made_up_river, run_hours }
+import ./made_up { finished, made_up_faults, made_up_river, made_up_scenario, run_hours }
 import ./model { Model, Tally }
 import ./network { Percent }
 import ./station { GaugeId, Window }
@@ -100,4 +100,36 @@ test "gauges whose radios die for good are bridged, even several in a row" (seed
       is_dead[above] and (hour >= 8 or not neighbors.has(above))
     })
   }
+}
+
+test "a run lasts until every hour has a finding, and then lingers" (seed: Int) {
+  scenario = made_up_scenario(seed)
+  run = finished(scenario, seed)
+  expect run.now == run_hours - 1 + scenario.patience + scenario.linger
+  for gauge in run.gauges {
+    first = gauge.station.inflows.map(inflow => Int(inflow.travel)).max() else run_hours
+    expect gauge.ledger.keys().sorted() == List.filled_by(run_hours - first, at => first + at)
+  }
+}
+
+test "a fault changes no other reading" (seed: Int) {
+  scenario = made_up_scenario(seed)
+  var river = scenario.river
+  for edit site in river.sites { site.meter_off.clear() }
+
+  faultless = finished(Scenario { river }, seed)
+  for id, gauge in finished(scenario, seed).gauges {
+    for hour, entry in gauge.logbook.entries {
+      expect entry is none or entry == faultless.gauges[id].logbook.entries[hour]
+    }
+  }
+}
+
+test "the seed chooses both the meters' errors and the network's luck" {
+  scenario = Scenario { ..made_up_scenario(1), faults: Faults { drop: 50 } }
+  one = finished(scenario, 1)
+  other = finished(scenario, 2)
+  expect one.gauges.map(gauge => gauge.logbook.entries)
+    != other.gauges.map(gauge => gauge.logbook.entries)
+  expect one.network.traffic != other.network.traffic
 }
