@@ -144,6 +144,25 @@ test "each gauge above a silent one gets its own time to answer" {
   expect asked[11..] == [[2], [1, 2], [1, 2], [0, 1, 2], [0, 1, 2]]
 }
 
+test "a gauge stops asking past a gap once it has the reading that bridges it" {
+  var line = Line()
+  for hour in 0..8 {
+    line.play(if hour == 3 { [100, none, 100] } else { steady })
+  }
+
+  // The mill's gap is in hour 3, so the dam's first three hours are enough.
+  var gauge = copy line.gauges[weir]
+  gauge.upstream = Upstream()
+  gauge.upstream.add_station(line.gauges[mill].station)
+  gauge.upstream.add_excerpt(
+    mill,
+    line.gauges[mill].logbook.excerpt(0) else panic("it has readings"),
+  )
+  expect gauge.requests(7).map(request => request.to).has(dam)
+  gauge.upstream.add_excerpt(dam, Excerpt { first: 0, entries: List.filled(3, Volume.zero()) })
+  expect gauge.requests(7).is_empty()
+}
+
 // The proofs start from what a gauge holds, so this is what ties them to the river.
 test "a gauge only ever holds true copies of the descriptions and logbooks above it" (seed: Int) {
   var run = Simulation(made_up_scenario(seed), seed)
