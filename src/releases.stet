@@ -14,6 +14,8 @@ import ./wording {
 }
 
 pub fn report(river: River, gauges: [Gauge]) -> Text {
+  require every gauge in gauges { gauge.logbook.entries.size == river.hours }
+
   var text = ""
   for dam, site in river.sites {
     if site.releases.is_empty() { continue }
