@@ -42,6 +42,7 @@ pub fn periods(ledger: Map<Hour, Finding>) -> List<Period> {
   var found = List<Period>()
   hours = ledger.keys().sorted()
   for done, hour in hours {
+    // An hour is only skipped if the latest period has already taken it in.
     invariant every earlier in hours[..done] {
       any period in found { period.hours.has(earlier) }
     }

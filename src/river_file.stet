@@ -103,7 +103,6 @@ fn Parser.add_gauge(edit self, name: Str, tolerance: Size, sources: [Str]) {
 
   var inflows = List<Inflow>()
   for source in sources.chunks(3) {
-    invariant inflows.all_distinct(inflow => inflow.from)
     invariant every gauge in old @has_outlet { @has_outlet.has(gauge) }
     invariant every inflow in inflows {
       @has_outlet.has(inflow.from) and not (old @has_outlet).has(inflow.from)

@@ -35,6 +35,8 @@ pub fn route_from(river: River, dam: GaugeId) -> List<Stop> {
   var route = List<Stop>(), last = Stop { gauge: dam, travel: 0 }
   for gauge, site in river.sites {
     invariant last == reached(dam, route, route.size) and follows_the_water(river, dam, route)
+
+    // None of the gauges that were passed over is below the last stop.
     invariant if river.never_forks() {
       every above in river.sites[..gauge] { not above.station.is_fed_by(last.gauge) }
     }
