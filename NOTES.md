@@ -32,6 +32,8 @@
   overlap. The same loss can then show in both, so there's no total for the whole river.
 - A release's figures are made after the run from every gauge's logbook, whatever got through the
   network. Hours with no balance are left out of them, and the row says so.
+- A release's row is judged by its total, so one hour's gain can hide another's loss.
+- A release is cut off at the end of the run, and one that only begins after it isn't listed.
 - Rivers join but don't fork: a gauge flows into at most one other.
 - A river is refused if withdrawals and leaks would take more than it holds in any hour.
 - Before hour 0 the river is steady, with just the lines that name no hours.

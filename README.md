@@ -64,20 +64,51 @@ worked out afresh from the logbooks, so no message can count twice. The rules ar
 src/gauge.stet, src/upstream.stet and src/balance.stet.
 
 ## What's proved, and what's tested
-These are proved of every hourly balance, from the readings and descriptions that its gauge holds:
+The proofs are about the figures before they're printed, and cover any call that doesn't panic.
+
+**Every hourly balance,** going by the readings and descriptions that its gauge holds:
 - It counts each withdrawal and each tributary of the stretch exactly once, shifted by its travel
   time, across any number of silent gauges. There's a balance exactly when the gauge has a reading
   of its own and every branch above it leads to one.
+- Its sources are the nearest gauges on each branch that were heard from for that water, and it
+  spans exactly the silent ones between. No tributary is left out, no gauge from elsewhere is named,
+  and the figures come from the named gauges alone. With no balance, it names just the neighbors
+  that couldn't be bridged, or says that its own meter gave nothing.
 - A loss or a gain is flagged exactly when it exceeds the combined tolerances.
 - If the meters keep within their tolerances, the water that really went missing from the whole
   stretch is within the range given. So a flag is never a false alarm, and a loss of more than twice
   the combined tolerances is always flagged.
+- What a gauge posts is worked out from all that it holds at that moment, and its ledger never
+  changes without a posting. That it posts and revises on time is only tested.
 
-It's also proved that the simulated meters keep within their tolerances, and that merging part of a
-logbook into a copy never changes or repeats an entry.
+**The final balances,** going by a gauge's ledger:
+- Each hour of the ledger is in exactly one row, and every hour of a row has that row's stretch and
+  verdict. So a loss across a silent gauge is never added to a shorter stretch.
+- A row's volumes and tolerances are the sums of its hours'. That like hours are joined into as few
+  rows as possible is only tested.
 
-The rest is only tested: that the right readings and descriptions reach a gauge, that it revises its
-balances and names the right stretch, that a river which forks is refused, the totals over several
-hours, and all that's printed. Generated rivers and faults are compared with a model that sees
-everything, and with the same river on a perfect network. A year of a 100-gauge river takes about
-3 seconds and 450 MB.
+**A release,** going by the gauges' logbooks:
+- It's followed through every gauge below its dam, by whichever tributary, to the river's mouth. The
+  travel times add up, and each gauge's figures reach back to the dam in the hour the water left it.
+- A gauge's total counts each of the given hours that has a balance once, and no other.
+- If the meters keep within their tolerances, what would have arrived had nothing gone missing is
+  within the "should get" range, and what really went missing is within the other. The total's
+  verdict is never a false alarm, and flags any loss of more than twice the combined tolerances.
+- Putting these together is only tested: which releases get rows, and which hours each row is given.
+
+It's also proved that a river file which is accepted has no fork, so that a gauge with true
+descriptions meets no gauge twice in one balance; that the simulated meters keep within their
+tolerances; and that merging part of a logbook into a copy never changes or repeats an entry.
+
+**Only tested:** that the right readings and descriptions reach a gauge, that a recovered network
+gives a perfect one's balances, the simulated network and true flows, the rest of reading a file,
+and all that's printed. Generated rivers and faults are compared, hour by hour, with a model that
+sees everything, and with the same river on a perfect network. They're also run through the command
+as files, and each journal row, final balance and release row is compared with a model's. A year of
+a 100-gauge river takes about 3 seconds and 450 MB.
+
+**Checked as it runs,** and a panic if it fails: that no sum overflows, that a station's neighbors
+come before it, and that a copy of a logbook skips no hour.
+
+Most claims are on the functions that they're about. Those about the real water and about blame are
+in src/conservation.stet, src/release_truth.stet, src/blame.stet and src/counted_once.stet.
