@@ -35,3 +35,22 @@ test "a loss across a silent gauge isn't added to the shorter stretch beside it"
 
 expect traffic(Traffic { sent: 12_345, lost: 2, repeated: 1000 })
   == "Messages: 12,345 sent, 1,000 repeated, 2 lost\n"
+
+test "a stretch that's longer than the run is listed as unknown" {
+  scenario = river_file.parse("""
+    hours 4
+    gauge Dam tolerance 0
+    gauge Creek tolerance 0
+    gauge Mill tolerance 0 from Dam 4 from Creek 1
+    gauge Weir tolerance 0 from Mill 3
+    flow Dam 1000
+    leak Mill 500
+    """)
+
+  expect final_balances(scenario.river, finished(scenario, 1).gauges) == """
+    Final balances
+      from hour 4     unknown   Dam + Creek > Mill: the run ends before its first balance
+      hour 3          balanced  Mill > Weir: 0 ± 0 L short
+
+    """
+}
