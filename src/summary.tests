@@ -9,6 +9,16 @@ test "the final balances are the model's" (seed: Int) {
     == model_text.final_balances(scenario.river, run.gauges)
 }
 
+test "every stretch is in the final balances, however short the run" (seed: Int) {
+  var scenario = made_up_scenario(seed)
+  scenario.river.hours = u32(each(0..5))
+  text = final_balances(scenario.river, finished(scenario, seed).gauges)
+  for site in scenario.river.sites {
+    is_listed = text.contains("> {site.name}") or text.contains("{site.name} has no reading")
+    expect is_listed == not site.station.inflows.is_empty()
+  }
+}
+
 test "a loss across a silent gauge isn't added to the shorter stretch beside it" {
   scenario = river_file.parse("""
     hours 4
