@@ -26,7 +26,8 @@
 - Tolerances add in full, over gauges and over hours. So a steady leak within the hourly tolerance
   may never be flagged, and a flag on a bridged stretch can go when a late reading splits it.
 - A silent headwater can't be bridged. The stretch below it is "unknown" for those hours.
-- A stretch's first balance is for the hour equal to its longest travel time from a neighbor.
+- A stretch's first balance is for the hour equal to its longest travel time from a neighbor. If the
+  run ends before that, the final balances list the stretch as "unknown".
 - A gauge's postings are printed even while its radio is off.
 - If a gauge works but the one below never hears from it, both post balances, and their stretches
   overlap. The same loss can then show in both, so there's no total for the whole river.

@@ -38,13 +38,18 @@ pub fn subject(river: River, gauge: GaugeId, finding: Finding) -> Text {
   name = river.sites[gauge].name
   match finding {
     :balance(stretch, _) => {
-      ends = "{names(river, stretch.sources, " + ")} > {name}"
+      ends = ends_text(river, stretch.sources, gauge)
       if stretch.bridged.is_empty() { return ends }
       "{ends}, spanning {names(river, stretch.bridged, " and ")}"
     }
     :no_reading => "{name} has no reading of its own"
     :untraced(neighbors) => "{name} has no reading from {names(river, neighbors, " or ")}"
   }
+}
+
+// Names a stretch by the gauges at its top and its bottom.
+pub fn ends_text(river: River, sources: [GaugeId], bottom: GaugeId) -> Text {
+  "{names(river, sources, " + ")} > {river.sites[bottom].name}"
 }
 
 fn names(river: River, gauges: [GaugeId], separator: Str) -> Text {
