@@ -3,6 +3,7 @@ import ./finding { Finding }
 import ./made_up { finished, made_up_faults, made_up_river, made_up_scenario, run_hours }
 import ./model { Model, Tally }
 import ./network { Percent }
+import ./river_file
 import ./station { GaugeId, Window }
 
 fn Simulation.model(self) -> Model { Model { river: @river, gauges: @gauges } }
@@ -132,4 +133,24 @@ test "the seed chooses both the meters' errors and the network's luck" {
   expect one.gauges.map(gauge => gauge.logbook.entries)
     != other.gauges.map(gauge => gauge.logbook.entries)
   expect one.network.traffic != other.network.traffic
+}
+
+test "a gauge is bridged even if it could never reach the next one down" {
+  scenario = river_file.parse("""
+    hours 16
+    gauge Dam tolerance 0
+    gauge Mill tolerance 0 from Dam 1
+    gauge Weir tolerance 0 from Mill 1
+    gauge Ferry tolerance 0 from Weir 1
+    flow Dam 1000
+    leak Weir 100 hours 12-
+    cut Mill Weir
+    radio-off Mill hours 10-
+    radio-off Weir hours 10-
+    """)
+
+  finding = finished(scenario, 1).gauges[3].ledger[15]
+  expect finding is :balance(stretch, balance)
+    and stretch.bridged == [1, 2]
+    and balance.missing().liters == 100
 }
