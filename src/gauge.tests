@@ -1,8 +1,10 @@
+import random
 import ./balance { Balance }
 import ./finding { Stretch }
 import ./logbook { Excerpt }
-import ./made_up { finished, made_up_scenario }
-import ./simulation { Simulation }
+import ./made_up { finished, made_up_river, made_up_scenario }
+import ./network { Faults }
+import ./simulation { Scenario, Simulation }
 import ./station { all_hours }
 
 // Three gauges in a line, an hour apart, each with two hours' patience.
@@ -208,4 +210,30 @@ test "a gauge whose radio never works learns nothing, and balances nothing" (see
   expect run.gauges.all(gauge => {
     not gauge.upstream.stations.has(id) and not gauge.upstream.logbooks.has(id)
   })
+}
+
+// Without its description, a gauge can't be bridged once it has fallen silent.
+test "a gauge soon has the description of every gauge that it knows of and can reach" (seed: Int) {
+  var rng = random.new(seed)
+  river = made_up_river(edit rng)
+  var cuts = Set<(GaugeId, GaugeId)>()
+  for below in 0..river.sites.size {
+    for above in 0..below {
+      if rng.below(3) == 0 { cuts.add((above, below)) }
+    }
+  }
+
+  var faults = Faults {}
+  for (above, below) in cuts { faults.outages.push((:link(above, below), all_hours)) }
+
+  // A description takes an hour, and no river has more than seven gauges above another.
+  var run = Simulation(Scenario { river, faults }, seed)
+  for _ in 0..7 { _ = run.step() }
+  for id, gauge in run.gauges {
+    for station in [gauge.station] + gauge.upstream.stations.values() {
+      for inflow in station.inflows {
+        expect gauge.upstream.stations.has(inflow.from) or cuts.has((inflow.from, id))
+      }
+    }
+  }
 }
