@@ -4,7 +4,8 @@
 - **How does a gauge bridge over a station that says nothing at all?** It starts out knowing only
   its upstream neighbors, so it can't know what lies above them. Here each gauge passes its own
   description downstream, and a gauge may radio any gauge that it has learned of in that way. A
-  station whose description never got out can't be bridged, and those hours get no balance.
+  gauge learns of one more station an hour, and can't bridge one whose description never reached
+  it. Those hours get no balance.
 - **Is too much water "unaccounted for" too?** Here it is. It's flagged as a gain, by the same rule
   as a loss.
 

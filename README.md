@@ -20,11 +20,11 @@ In the demo, somebody pumps above Mill while its radio is down. These rows follo
 
      now hour    inflow withdrawn  expected  measured   missing tolerance  verdict   stretch
        8    6   190,390    13,000   177,390   167,874     9,516     1,300  LOSS      Dam + Alder > Weir, spanning Mill
-      10    5   190,390     8,000   182,390   173,426     8,964     1,300  LOSS      Dam + Alder > Mill (revised)
       10    6   173,426     5,000   168,426   167,874       552     1,200  balanced  Mill > Weir (revised)
+      11    5   190,390     8,000   182,390   173,426     8,964     1,300  LOSS      Dam + Alder > Mill (revised)
 
-Weir first blames the whole stretch from the dam. When Mill is back, the loss is placed above it,
-and Weir's own stretch is cleared. After the table come the final balances, and each release:
+Weir first blames the whole stretch from the dam. When Mill is back, Weir's own stretch is cleared,
+and the loss is placed above Mill. After the table come the final balances, and each release:
 
     Release of 60,000 L an hour from Dam, hours 2-4
       hours 4-6       LOSS      Mill should get 546,573 ± 2,100 L in all, and is 27,101 ± 3,900 L short
@@ -59,9 +59,9 @@ may end with `hours 4-6`, `hours 4` or `hours 4-`, and otherwise applies at all 
 ## How the gauges work
 Each hour, a gauge logs its reading as a range, and asks its upstream neighbors for the readings
 and the descriptions of stations that it lacks. If a neighbor has a gap or doesn't answer, it asks
-for the readings above that one too, both through the neighbor and directly. A balance is always
-worked out afresh from the logbooks, so no message can count twice. The rules are in
-src/gauge.stet, src/upstream.stet and src/balance.stet.
+for the readings above that one too, both through the neighbor and directly. It asks for a
+description in both ways too. A balance is always worked out afresh from the logbooks, so no
+message can count twice. The rules are in src/gauge.stet, src/upstream.stet and src/balance.stet.
 
 ## What's proved, and what's tested
 The proofs are about the figures before they're printed, and cover any call that doesn't panic.

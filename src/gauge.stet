@@ -46,6 +46,13 @@ pub fn Gauge.requests(edit self, now: Hour) -> List<Message> {
     _ = @ask(inflow.from, needed, min(needed, now - inflow.travel - @patience), edit round)
   }
 
+  // The gauges in between may never get a description, so its own gauge is asked for it too.
+  for gauge in @undescribed {
+    if round.outbox.any(message => message.to == gauge) { continue }
+    request = Request { stations: [gauge], readings: [] }
+    round.outbox.push(Message { from: @station.id, to: gauge, body: :request(request) })
+  }
+
   @asking_since = take round.asking_since
   take round.outbox
 }
