@@ -4,6 +4,7 @@ import ./finding { Stretch }
 import ./logbook { Excerpt }
 import ./made_up { finished, made_up_river, made_up_scenario }
 import ./network { Faults }
+import ./river_file
 import ./simulation { Scenario, Simulation }
 import ./station { all_hours }
 
@@ -236,4 +237,19 @@ test "a gauge soon has the description of every gauge that it knows of and can r
       }
     }
   }
+}
+
+test "an hour's outage costs a copy of a few hours, and not of the whole run" {
+  scenario = river_file.parse("""
+    hours 500
+    gauge Dam tolerance 0
+    gauge Mill tolerance 0 from Dam 1
+    gauge Weir tolerance 0 from Mill 1
+    meter-off Mill hours 10
+    meter-off Mill hours 490
+    """)
+
+  gauge = finished(scenario, 1).gauges[weir]
+  expect gauge.ledger.count((_, found) => found is :balance(_, _)) == 499
+  expect gauge.upstream.logbooks[dam].entries.size <= 6
 }
