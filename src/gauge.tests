@@ -2,11 +2,11 @@ import random
 import ./balance { Balance }
 import ./finding { Stretch }
 import ./logbook { Excerpt }
-import ./made_up { finished, made_up_river, made_up_scenario }
+import ./made_up { finished, made_up_faults, made_up_river, made_up_scenario }
 import ./network { Faults }
 import ./river_file
 import ./simulation { Scenario, Simulation }
-import ./station { all_hours }
+import ./station { Window, all_hours }
 
 // Three gauges in a line, an hour apart, each with two hours' patience.
 const dam = 0
@@ -252,4 +252,27 @@ test "an hour's outage costs a copy of a few hours, and not of the whole run" {
   gauge = finished(scenario, 1).gauges[weir]
   expect gauge.ledger.count((_, found) => found is :balance(_, _)) == 499
   expect gauge.upstream.logbooks[dam].entries.size <= 6
+}
+
+fn later(hours: Window) -> Window { Window { first: hours.first + 100, last: hours.last + 100 } }
+
+// If it did, memory would grow with the run's length times the square of the river's.
+test "a gauge copies nothing from beyond its neighbors for hours when all was well" (seed: Int) {
+  var rng = random.new(seed)
+  var river = made_up_river(edit rng)
+  river.hours += 100
+  for edit site in river.sites { site.meter_off = site.meter_off.map(later) }
+
+  // The network fails on the first day, and again from hour 100, when the meters do too.
+  var outages = made_up_faults(river.sites.size, edit rng).outages
+  for (outage, hours) in made_up_faults(river.sites.size, edit rng).outages {
+    outages.push((outage, later(hours)))
+  }
+
+  for gauge in finished(Scenario { river, faults: Faults { outages } }, seed).gauges {
+    for id, copied in gauge.upstream.logbooks {
+      is_neighbor = gauge.station.inflows.any(inflow => inflow.from == id)
+      for hour in 30..70 { expect (copied.entries.get(hour) is not none) == is_neighbor }
+    }
+  }
 }
