@@ -59,9 +59,10 @@ may end with `hours 4-6`, `hours 4` or `hours 4-`, and otherwise applies at all 
 ## How the gauges work
 Each hour, a gauge logs its reading as a range, and asks its upstream neighbors for the readings
 and the descriptions of stations that it lacks. If a neighbor has a gap or doesn't answer, it asks
-for the readings above that one too, both through the neighbor and directly. It asks for a
-description in both ways too. A balance is always worked out afresh from the logbooks, so no
-message can count twice. The rules are in src/gauge.stet, src/upstream.stet and src/balance.stet.
+for the readings above that one too, from the first hour that needs them. It asks both through the
+neighbor and directly, as it does for a description. A balance is always worked out afresh from the
+logbooks, so no message can count twice. The rules are in src/gauge.stet, src/upstream.stet and
+src/balance.stet.
 
 ## What's proved, and what's tested
 The proofs are about the figures before they're printed, and cover any call that doesn't panic.
@@ -100,15 +101,16 @@ It's also proved that a river file which is accepted has no fork, so that a gaug
 descriptions meets no gauge twice in one balance; that the simulated meters keep within their
 tolerances; and that merging part of a logbook into a copy never changes or repeats an entry.
 
-**Only tested:** that the right readings and descriptions reach a gauge, that a recovered network
-gives a perfect one's balances, the simulated network and true flows, the rest of reading a file,
-and all that's printed. Generated rivers and faults are compared, hour by hour, with a model that
-sees everything, and with the same river on a perfect network. They're also run through the command
-as files, and each journal row, final balance and release row is compared with a model's. A year of
-a 100-gauge river takes about 3 seconds and 450 MB.
+**Only tested:** that the right readings and descriptions reach a gauge, that its copies skip no
+hour that it could use, that a recovered network gives a perfect one's balances, the simulated
+network and true flows, the rest of reading a file, and all that's printed. Generated rivers and
+faults are compared, hour by hour, with a model that sees everything, and with the same river on a
+perfect network. They're also run through the command as files, and each journal row, final balance
+and release row is compared with a model's. A year of a 100-gauge river takes about 3 seconds and
+450 MB.
 
-**Checked as it runs,** and a panic if it fails: that no sum overflows, that a station's neighbors
-come before it, and that a copy of a logbook skips no hour.
+**Checked as it runs,** and a panic if it fails: that no sum overflows, and that a station's
+neighbors come before it.
 
 Most claims are on the functions that they're about. Those about the real water and about blame are
 in src/conservation.stet, src/release_truth.stet, src/blame.stet and src/counted_once.stet.

@@ -1,10 +1,13 @@
 // The rules that each gauge follows. It uses no ports, and sees no other gauge but by messages.
 import ./balance { Liters, Volume }
 import ./finding { Finding, Posting, find }
-import ./logbook { Logbook }
+import ./logbook { Excerpt, Logbook }
 import ./messages { Message, Reply, Request, Want }
-import ./station { GaugeId, Hour, Inflow, Station }
+import ./station { GaugeId, Hour, Inflow, Station, all_hours }
 import ./upstream { Upstream }
+
+// A gauge has been asked, ever since an hour, for its readings up to the hour `needed`.
+type Wait { since: Hour, needed: Hour }
 
 pub type Gauge {
   pub readonly station: Station,
@@ -13,14 +16,15 @@ pub type Gauge {
   upstream: Upstream = Upstream(),
   undescribed: Set<GaugeId> = Set(),  // upstream gauges that are only known by their ids so far
   travel: Map<GaugeId, Hour> = Map(),  // the whole travel time from each upstream gauge
-  asking_since: Map<GaugeId, Hour> = Map(),  // for each gauge whose readings are being asked for
+  outlet: Map<GaugeId, GaugeId> = Map(),  // the next gauge down from each upstream gauge
+  asking: Map<GaugeId, Wait> = Map(),  // for each gauge whose readings are being asked for
   stale: Set<Hour> = Set(),  // hours whose findings have to be worked out again
   pub readonly ledger: Map<Hour, Finding> = Map(),  // the latest finding posted for each hour
 }
 
 pub fn Gauge.new(take station: Station, patience: u32) -> Gauge {
   var gauge = Gauge { station, patience }
-  gauge.note_inflows(station.inflows, 0)
+  gauge.note_inflows(station, 0)
   gauge
 }
 
@@ -35,7 +39,7 @@ pub fn Gauge.measure(edit self, reading: Liters?) {
 }
 
 // One hour's requests, as they're being put together.
-type Round { now: Hour, outbox: List<Message> = [], asking_since: Map<GaugeId, Hour> = Map() }
+type Round { now: Hour, outbox: List<Message> = [], asking: Map<GaugeId, Wait> = Map() }
 
 // Returns this hour's requests. The neighbors are asked for all that they've measured so far, but
 // a reading isn't overdue until its water has arrived here and the gauge's patience has run out.
@@ -43,7 +47,13 @@ pub fn Gauge.requests(edit self, now: Hour) -> List<Message> {
   var round = Round { now }
   needed = @logbook.entries.size - 1
   for inflow in @station.inflows {
-    _ = @ask(inflow.from, needed, min(needed, now - inflow.travel - @patience), edit round)
+    want = Want {
+      gauge: inflow.from,
+      first: @upstream.next_hour(inflow.from),
+      last: all_hours.last,
+    }
+
+    _ = @ask(want, needed, min(needed, now - inflow.travel - @patience), edit round)
   }
 
   // The gauges in between may never get a description, so its own gauge is asked for it too.
@@ -53,29 +63,38 @@ pub fn Gauge.requests(edit self, now: Hour) -> List<Message> {
     round.outbox.push(Message { from: @station.id, to: gauge, body: :request(request) })
   }
 
-  @asking_since = take round.asking_since
+  @asking = take round.asking
   take round.outbox
 }
 
-// Asks a gauge for its readings up to the hour `needed`, and asks the gauges above it too if it's
-// silent about an hour up to `overdue`. Returns all that's wanted from any of them.
-fn Gauge.ask(self, gauge: GaugeId, needed: Hour, overdue: Hour, edit round: Round) -> List<Want> {
+// Asks for readings if the first is no later than the hour `needed`, and asks the gauges above too
+// if theirs is silent about an hour up to `overdue`. Returns all that's wanted from any of them.
+fn Gauge.ask(self, want: Want, needed: Hour, overdue: Hour, edit round: Round) -> List<Want> {
   var readings = List<Want>()
-  first = @upstream.next_hour(gauge)
-  since = @asking_since.get(gauge) else round.now
-  if first <= needed {
-    readings.push(Want { gauge, first })
-    round.asking_since[gauge] = since
+  gauge = want.gauge
+  wait = if @asking.get(gauge) is some(unmet) and want.first <= unmet.needed {
+    unmet
+  } else {
+    Wait { since: round.now, needed }
+  }
+
+  if want.first <= needed {
+    readings.push(want)
+    round.asking[gauge] = wait
   }
 
   // A gauge that has only just been asked isn't silent, however old the hour is. Otherwise one
   // silent neighbor would send requests all the way up the river.
-  is_unheard = first <= overdue and round.now - since >= @patience
-  last_silent = if is_unheard { overdue } else { @upstream.logbooks.get(gauge)?.last_gap }
+  is_unheard = want.first <= overdue and round.now - wait.since >= @patience
+  last_silent = if is_unheard { overdue } else { @upstream.logbooks.get(gauge)?.last_gap() }
   if last_silent is some(hour) and @upstream.stations.get(gauge) is some(silent) {
     for inflow in silent.inflows {
       above = min(hour, needed) - inflow.travel
-      readings.append(@ask(inflow.from, above, above, edit round))
+
+      // Nothing past a gap is wanted, since gaps in that would lead further up the river too.
+      last = if is_unheard { want.last - inflow.travel } else { above }
+      bridge = Want { gauge: inflow.from, first: @first_to_bridge(want, inflow), last }
+      readings.append(@ask(bridge, above, above, edit round))
     }
   }
 
@@ -85,6 +104,35 @@ fn Gauge.ask(self, gauge: GaugeId, needed: Hour, overdue: Hour, edit round: Roun
   }
 
   readings
+}
+
+// The first hour that's still needed of an inflow, to bridge over the gauge below it. That one is
+// only silent in its gaps and in the hours that are wanted of it, so the rest can be skipped.
+fn Gauge.first_to_bridge(self, below: Want, inflow: Inflow) -> Size {
+  next = @upstream.next_hour(inflow.from)
+  var first = below.first
+  if @upstream.logbooks.get(below.gauge) is some(copied) {
+    gaps = copied.gaps_from(next + inflow.travel)
+
+    // A gauge that passes readings on may have skipped a gap that needs no bridge.
+    if gaps.first_where(gap => not @is_measured_below(below.gauge, gap)) is some(gap) {
+      first = gap
+    }
+  }
+
+  max(next, first - inflow.travel)
+}
+
+// Whether a nearer gauge has been heard from for the water that passed this one in an hour.
+fn Gauge.is_measured_below(self, gauge: GaugeId, hour: Hour) -> Bool {
+  arrival = hour + @travel[gauge]
+  var nearer = @outlet[gauge]
+  while nearer != @station.id {
+    if @upstream.reading(nearer, arrival - @travel[nearer]) is not none { return true }
+    nearer = @outlet[nearer]
+  }
+
+  false
 }
 
 // Returns the reply, if the message calls for one.
@@ -105,10 +153,7 @@ pub fn Gauge.receive(edit self, message: Message) -> Message? {
 fn Gauge.answer(self, request: Request) -> Reply {
   Reply {
     stations: request.stations.filter_map(gauge => copy try @station_of(gauge)),
-    readings: request.readings.filter_map(want => {
-      logbook = try @logbook_of(want.gauge)
-      (want.gauge, try logbook.excerpt(want.first))
-    }),
+    readings: request.readings.filter_map(want => (want.gauge, try @excerpt_for(want))),
   }
 }
 
@@ -116,22 +161,23 @@ fn Gauge.station_of(self, gauge: GaugeId) -> read Station? {
   if gauge == @station.id { @station } else { @upstream.stations.get(gauge) }
 }
 
-fn Gauge.logbook_of(self, gauge: GaugeId) -> read Logbook? {
-  if gauge == @station.id { @logbook } else { @upstream.logbooks.get(gauge) }
+fn Gauge.excerpt_for(self, want: Want) -> Excerpt? {
+  if want.gauge == @station.id { return @logbook.excerpt(want.first, want.last) }
+  (try @upstream.logbooks.get(want.gauge)).excerpt(want.first, want.last)
 }
 
 fn Gauge.learn(edit self, reply: Reply) {
   for station in reply.stations {
     if not @undescribed.swap_remove(station.id) { continue }
     @upstream.add_station(station)
-    @note_inflows(station.inflows, @travel[station.id])
+    @note_inflows(station, @travel[station.id])
     for hour, posted in @ledger {
       if posted is :untraced(_) { @stale.add(hour) }
     }
   }
 
   for (gauge, excerpt) in reply.readings {
-    first_new = @upstream.next_hour(gauge)
+    first_new = max(@upstream.next_hour(gauge), excerpt.first)
     @upstream.add_excerpt(gauge, excerpt)
     for hour in first_new..@upstream.next_hour(gauge) { @stale.add(hour + @travel[gauge]) }
   }
@@ -139,8 +185,9 @@ fn Gauge.learn(edit self, reply: Reply) {
 
 // Every gauge that comes to light is asked about at once, since it can't be bridged over later if
 // it falls silent before it's been described.
-fn Gauge.note_inflows(edit self, inflows: [Inflow], onward_travel: Hour) {
-  for inflow in inflows {
+fn Gauge.note_inflows(edit self, station: Station, onward_travel: Hour) {
+  for inflow in station.inflows {
+    @outlet[inflow.from] = station.id
     @undescribed.add(inflow.from)
     @travel[inflow.from] = inflow.travel + onward_travel
   }

@@ -1,12 +1,11 @@
 import random
 import ./balance { Balance }
 import ./finding { Stretch }
-import ./logbook { Excerpt }
 import ./made_up { finished, made_up_faults, made_up_river, made_up_scenario }
 import ./network { Faults }
 import ./river_file
 import ./simulation { Scenario, Simulation }
-import ./station { Window, all_hours }
+import ./station { Window }
 
 // Three gauges in a line, an hour apart, each with two hours' patience.
 const dam = 0
@@ -40,7 +39,7 @@ fn Line.play(edit self, readings: [Liters?; 3], cut: [(GaugeId, GaugeId)] = []) 
   @at_weir = @gauges[weir].post(@now)
 }
 
-fn Line.heard(self, by: GaugeId, from: GaugeId) -> Size { @gauges[by].upstream.next_hour(from) }
+fn Line.heard(self, by: GaugeId, from: GaugeId) -> Hour { @gauges[by].upstream.next_hour(from) }
 
 const steady: [Liters?; 3] = [100, 100, 100]
 
@@ -166,6 +165,33 @@ test "a gauge stops asking past a gap once it has the reading that bridges it" {
   expect gauge.requests(7).is_empty()
 }
 
+// A gauge in between wouldn't have such an hour to pass on, and the later ones would never come.
+test "a gauge doesn't ask past a gap that a nearer gauge's reading covers" {
+  var gauge = Gauge(
+    Station { id: 3, tolerance: 0, inflows: [Inflow { from: weir, travel: 0 }], withdrawals: [] },
+    2,
+  )
+  for _ in 0..8 { gauge.measure(100) }
+
+  // The water of the mill's first gap was measured at the weir, and that of its second wasn't.
+  line = Line()
+  for (id, gaps) in [(weir, Set.of([6])), (mill, Set.of([2, 5]))] {
+    entries: List<Volume?> = List.filled_by(8, hour => {
+      if gaps.has(hour) { none } else { some(Volume.zero()) }
+    })
+
+    readings: List<(GaugeId, Excerpt)> = [(id, Excerpt { first: 0, entries })]
+    gauge.learn(Reply { stations: [line.gauges[id].station], readings })
+  }
+
+  for message in gauge.requests(8) {
+    expect message.body is :request(request)
+      and request.readings == [Want { gauge: dam, first: 4, last: 4 }]
+  }
+
+  expect gauge.requests(8).map(message => message.to) == [dam, mill, weir]
+}
+
 // The proofs start from what a gauge holds, so this is what ties them to the river.
 test "a gauge only ever holds true copies of the descriptions and logbooks above it" (seed: Int) {
   var run = Simulation(made_up_scenario(seed), seed)
@@ -177,8 +203,30 @@ test "a gauge only ever holds true copies of the descriptions and logbooks above
 
       for id, copied in gauge.upstream.logbooks {
         expect id < gauge.station.id
-        expect copied.entries == run.gauges[id].logbook.entries[..copied.entries.size]
+        expect copied.entries.all((hour, entry) => entry == run.gauges[id].logbook.entries[hour])
       }
+    }
+  }
+}
+
+// Goes up from a station as a balance does, as far as the first reading on each branch.
+fn expect_nothing_skipped(known: Upstream, station: Station, hour: Hour) {
+  for inflow in station.inflows {
+    passed = hour - inflow.travel
+    entry = known.logbooks.get(inflow.from)?.entries.get(passed)
+    if 0 <= passed < known.next_hour(inflow.from) { expect entry is not none }
+    if entry is some(some(_)) { continue }
+    if known.stations.get(inflow.from) is some(above) {
+      expect_nothing_skipped(known, above, passed)
+    }
+  }
+}
+
+test "a copy never skips an hour that a balance could use" (seed: Int) {
+  var run = Simulation(made_up_scenario(seed), seed)
+  while run.step() is not none {
+    for gauge in run.gauges {
+      for hour in 0..=run.now { expect_nothing_skipped(gauge.upstream, gauge.station, hour) }
     }
   }
 }
@@ -273,6 +321,26 @@ test "a gauge copies nothing from beyond its neighbors for hours when all was we
     for id, copied in gauge.upstream.logbooks {
       is_neighbor = gauge.station.inflows.any(inflow => inflow.from == id)
       for hour in 30..70 { expect (copied.entries.get(hour) is not none) == is_neighbor }
+    }
+  }
+}
+
+test "on a good network, a gauge copies from beyond its neighbors only what it bridges with" (
+  seed: Int,
+) {
+  var rng = random.new(seed)
+  var river = made_up_river(edit rng)
+  river.hours += 100
+  for edit site in river.sites { site.meter_off = site.meter_off.map(later) }
+
+  for gauge in finished(Scenario { river }, seed).gauges {
+    for below, station in gauge.upstream.stations {
+      for inflow in station.inflows {
+        copied = gauge.upstream.logbooks.get(inflow.from) else continue
+        for hour, _ in copied.entries {
+          expect gauge.upstream.logbooks[below].entries[hour + inflow.travel] is none
+        }
+      }
     }
   }
 }

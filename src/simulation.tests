@@ -4,7 +4,7 @@ import ./made_up { finished, made_up_faults, made_up_river, made_up_scenario, ru
 import ./model { Model, Tally }
 import ./network { Percent }
 import ./river_file
-import ./station { GaugeId, Window }
+import ./station { GaugeId, Window, all_hours }
 
 fn Simulation.model(self) -> Model { Model { river: @river, gauges: @gauges } }
 
@@ -73,6 +73,32 @@ test "once the network recovers, the ledgers are those of a perfect network" (se
   perfect = finished(Scenario { river }, seed)
   for id, gauge in run.gauges {
     expect gauge.ledger == perfect.gauges[id].ledger
+    run.expect_ledger(id, (above, hour) => run.model().is_meter_off(above, hour))
+  }
+}
+
+test "a gauge gets what it needs through its neighbors, whichever other links are cut" (seed: Int) {
+  var rng = random.new(seed)
+  var river = made_up_river(edit rng)
+
+  // Meters fail so often that many hours have to be bridged a long way.
+  for edit site in river.sites {
+    if site.station.inflows.is_empty() { continue }
+    for hour in 0..run_hours {
+      if rng.below(2) == 0 { site.meter_off.push(Window { first: hour, last: hour }) }
+    }
+  }
+
+  var faults = made_up_faults(river.sites.size, edit rng)
+  for below, site in river.sites {
+    for above in 0..below {
+      if site.station.inflows.any(inflow => inflow.from == above) { continue }
+      if rng.below(3) > 0 { faults.outages.push((:link(above, below), all_hours)) }
+    }
+  }
+
+  run = finished(Scenario { river, faults, patience: u32(rng.below(4)), linger: 400 }, seed)
+  for id in 0..river.sites.size {
     run.expect_ledger(id, (above, hour) => run.model().is_meter_off(above, hour))
   }
 }

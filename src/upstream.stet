@@ -3,12 +3,13 @@
 // An account is always worked out afresh from what's known. Nothing is added to a running total
 // when a message arrives, so a repeated or late message can't count twice.
 import ./balance { Liters, Volume }
-import ./logbook { Excerpt, Logbook }
+import ./logbook { Excerpt }
 import ./station { GaugeId, Hour, Station, total_in_hour }
 import ./stretch_rules {
   heard, is_traced, is_traced_at, passages, passages_at, passages_with, silent_among, sources_among,
   total_above, total_at, total_with,
 }
+import ./transcript { Transcript }
 
 // The water that should pass a place in one hour, going by the nearest readings above it.
 pub data Account {
@@ -27,7 +28,7 @@ fn Account.include(edit self, take branch: Account) {
 
 pub type Upstream {
   pub readonly stations: Map<GaugeId, Station> = Map(),
-  pub readonly logbooks: Map<GaugeId, Logbook> = Map(),
+  pub readonly logbooks: Map<GaugeId, Transcript> = Map(),
 }
   claim every id, station in @stations { station.id == id }
 
@@ -36,16 +37,14 @@ pub fn Upstream.new() -> Upstream { Upstream {} }
 pub fn Upstream.add_station(edit self, take station: Station) { @stations[station.id] = station }
 
 pub fn Upstream.add_excerpt(edit self, gauge: GaugeId, excerpt: Excerpt) {
-  @logbooks.get_or_insert(gauge, Logbook()).merge(excerpt)
+  @logbooks.get_or_insert(gauge, Transcript()).merge(excerpt)
 }
 
-// The first hour that hasn't been heard about from this gauge.
-pub fn Upstream.next_hour(self, gauge: GaugeId) -> Size {
-  @logbooks.get(gauge)?.entries.size else 0
-}
+// The hour after the latest that has been heard about from this gauge.
+pub fn Upstream.next_hour(self, gauge: GaugeId) -> Hour { @logbooks.get(gauge)?.next_hour else 0 }
 
 // Returns none if the gauge had no reading in that hour, or if the reading hasn't arrived.
-fn Upstream.reading(self, gauge: GaugeId, hour: Hour) -> Volume? {
+pub fn Upstream.reading(self, gauge: GaugeId, hour: Hour) -> Volume? {
   claim result == heard(self, gauge, hour)
 
   logbook = try @logbooks.get(gauge)

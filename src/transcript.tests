@@ -1,0 +1,33 @@
+test "a copy has each excerpt's new entries, however they're repeated or reordered" (
+  entries: List<Volume?>,
+  cuts: List<(u8, u8)>,
+) {
+  var copied = Transcript(), held = List<Hour>()
+  for (from, to) in cuts {
+    first = Int(from) % (entries.size + 1)
+    end = first + Int(to) % (entries.size - first + 1)
+    copied.merge(Excerpt { first, entries: entries[first..end] })
+    for hour in first..end {
+      if held.all(earlier => earlier < hour) { held.push(hour) }
+    }
+
+    expect copied.entries == Map.of(held, hour => (hour, entries[hour]))
+    expect copied.next_hour == (held.last() else -1) + 1
+
+    gaps = held.filter(hour => entries[hour] is none)
+    expect copied.last_gap() == gaps.last()
+    for hour in 0..=entries.size {
+      expect copied.gaps_from(hour) == gaps.filter(gap => gap >= hour)
+    }
+  }
+}
+
+test "an excerpt of a copy stops where it's asked to, or at an hour that was skipped" {
+  var copied = Transcript()
+  copied.merge(Excerpt { first: 1, entries: [Volume.zero(), none] })
+  copied.merge(Excerpt { first: 4, entries: [none] })
+  expect copied.excerpt(1, 9) == Excerpt { first: 1, entries: [Volume.zero(), none] }
+  expect copied.excerpt(1, 1) == Excerpt { first: 1, entries: [Volume.zero()] }
+  expect copied.excerpt(4, 4) == Excerpt { first: 4, entries: [none] }
+  expect copied.excerpt(each(0, 3, 5), 9) is none
+}
