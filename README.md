@@ -80,7 +80,8 @@ The proofs are about the figures before they're printed, and cover any call that
   stretch is within the range given. So a flag is never a false alarm, and a loss of more than twice
   the combined tolerances is always flagged.
 - What a gauge posts is worked out from all that it holds at that moment, and its ledger never
-  changes without a posting. That it posts and revises on time is only tested.
+  changes without a posting. An hour is posted, at the latest, when the gauge's patience with it
+  runs out. That it's posted sooner when it can be, and revised on time, is only tested.
 
 **The final balances,** going by a gauge's ledger:
 - Each hour of the ledger is in exactly one row, and every hour of a row has that row's stretch and
@@ -99,7 +100,8 @@ The proofs are about the figures before they're printed, and cover any call that
 
 It's also proved that a river file which is accepted has no fork, so that a gauge with true
 descriptions meets no gauge twice in one balance; that the simulated meters keep within their
-tolerances; and that merging part of a logbook into a copy never changes or repeats an entry.
+tolerances, and give a reading unless they're off; that no message changes a gauge's own readings or
+description; and that merging part of a logbook into a copy never changes or repeats an entry.
 
 **Only tested:** that the right readings and descriptions reach a gauge, that its copies skip no
 hour that it could use, that a recovered network gives a perfect one's balances, the simulated

@@ -21,6 +21,10 @@ pub type Gauge {
   stale: Set<Hour> = Set(),  // hours whose findings have to be worked out again
   pub readonly ledger: Map<Hour, Finding> = Map(),  // the latest finding posted for each hour
 }
+  // No message can change a posted finding, or the gauge's own readings or description.
+  claim every method except [post] { identical(@ledger, old @ledger) }
+  claim every method except [measure] { @logbook.entries == old @logbook.entries }
+  claim every method { @station == old @station }
 
 pub fn Gauge.new(take station: Station, patience: u32) -> Gauge {
   var gauge = Gauge { station, patience }
@@ -209,12 +213,27 @@ pub fn Gauge.post(edit self, now: Hour) -> List<Posting> {
     @ledger.get(hour) == (old @ledger).get(hour) or any posting in result { posting.hour == hour }
   }
 
+  // An hour is posted, at the latest, when the gauge's patience with it runs out.
+  spec due = now - old @patience
+  claim if not @station.inflows.is_empty()
+      and (every inflow in @station.inflows { inflow.travel <= due })
+      and due < @logbook.entries.size {
+    @ledger.get(due) == find(@upstream, @station, due, @logbook.entries[due])
+  }
+
   @stale.add(now - @patience)
   hours = replace(edit @stale, Set()).into_list().sorted()
   if @station.inflows.is_empty() { return [] }  // A headwater has no stretch above it.
 
+  prove hours.has(due)
   var postings = List<Posting>()
-  for hour in hours {
+  for done, hour in hours {
+    invariant if hours[..done].has(due)
+        and (every inflow in @station.inflows { inflow.travel <= due })
+        and 0 <= due < @logbook.entries.size {
+      @ledger.get(due) == find(@upstream, @station, due, @logbook.entries[due])
+    }
+
     if not @station.first_balanced_hour() <= hour < @logbook.entries.size { continue }
     finding = find(@upstream, @station, hour, @logbook.entries[hour])
     if finding.may_change() and now - hour < @patience { continue }

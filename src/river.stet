@@ -62,6 +62,7 @@ fn Site.outflow(self, above: [Hydrograph], hour: Hour) -> Liters {
 pub fn Site.read_meter(self, hour: Hour, actual: Liters, edit noise: random.Rng) -> Liters? {
   require actual >= 0
   claim if result is some(shown) { shown >= 0 and (shown - actual).abs() <= @station.tolerance }
+  claim (result is none) == any window in @meter_off { window.first <= hour <= window.last }
 
   // The error is drawn even if the meter is off, so that a fault changes no other reading.
   tolerance = @station.tolerance
