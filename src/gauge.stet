@@ -171,13 +171,11 @@ fn Gauge.excerpt_for(self, want: Want) -> Excerpt? {
 }
 
 fn Gauge.learn(edit self, reply: Reply) {
+  // A description alone changes no finding, since the readings above it are only asked for later.
   for station in reply.stations {
     if not @undescribed.swap_remove(station.id) { continue }
     @upstream.add_station(station)
     @note_inflows(station, @travel[station.id])
-    for hour, posted in @ledger {
-      if posted is :untraced(_) { @stale.add(hour) }
-    }
   }
 
   for (gauge, excerpt) in reply.readings {
