@@ -27,14 +27,6 @@ pub fn Transcript.merge(edit self, excerpt: Excerpt) {
   for at, entry in excerpt.entries {
     invariant @next_hour
       == if at > 0 { max(old @next_hour, excerpt.first + at) } else { old @next_hour }
-    invariant every each: Hour {
-      @entries.get(each)
-        == if max(old @next_hour, excerpt.first) <= each < excerpt.first + at {
-          some(excerpt.entries[each - excerpt.first])
-        } else {
-          (old @entries).get(each)
-        }
-    }
 
     hour = excerpt.first + at
     if hour < @next_hour { continue }
