@@ -80,8 +80,9 @@ The proofs are about the figures before they're printed, and cover any call that
   stretch is within the range given. So a flag is never a false alarm, and a loss of more than twice
   the combined tolerances is always flagged.
 - What a gauge posts is worked out from all that it holds at that moment, and its ledger never
-  changes without a posting. An hour is posted, at the latest, when the gauge's patience with it
-  runs out. That it's posted sooner when it can be, and revised on time, is only tested.
+  changes without a posting. From a stretch's first balance on, each hour is posted by the time that
+  the gauge's patience with it runs out. That it's posted sooner when it can be, and revised on
+  time, is only tested.
 
 **The final balances,** going by a gauge's ledger:
 - Each hour of the ledger is in exactly one row, and every hour of a row has that row's stretch and
@@ -108,8 +109,11 @@ hour that it could use, that a recovered network gives a perfect one's balances,
 network and true flows, the rest of reading a file, and all that's printed. Generated rivers and
 faults are compared, hour by hour, with a model that sees everything, and with the same river on a
 perfect network. They're also run through the command as files, and each journal row, final balance
-and release row is compared with a model's. A year of a 100-gauge river takes about 3 seconds and
-450 MB.
+and release row is compared with a model's.
+
+A year of a 100-gauge river takes about 2 seconds and 400 MB, and 1.2 GB if every radio is off for
+2,000 hours of it. A release costs at least the square of the gauges below its dam: one that lasts
+all year adds 2 seconds with 100 gauges, and 26 with 300.
 
 **Checked as it runs,** and a panic if it fails: that no sum overflows, and that a station's
 neighbors come before it.
