@@ -1,27 +1,7 @@
 # Notes
 
 ## Open questions about the spec
-- **How does a gauge bridge over a station that says nothing at all?** It starts out knowing only
-  its upstream neighbors, so it can't know what lies above them. Here each gauge passes its own
-  description downstream, and a gauge may radio any gauge that it has learned of in that way. A
-  gauge learns of one more station an hour, and can't bridge one whose description never reached it.
-  Those hours get no balance. So a radio that's off for the whole run leaves the stretches above and
-  below it "unknown". The alternative is to give every gauge a map of the river at the start.
-- **Is too much water "unaccounted for" too?** Here it is. It's flagged as a gain, by the same rule
-  as a loss.
-- **May a release's figures use readings that never got through?** Here they're made after the run
-  from every gauge's logbook. So they can place a loss above a gauge whose radio never worked, while
-  the final balances say "unknown". The alternative is to use only what the trader's gauge heard.
-- **What should a trader be told to expect?** Here it's the whole river in the release's hours, and
-  not the release's own share. Only hours with a balance count, so a gauge whose own meter is off
-  gets no figure, though the gauges above could give one. A release is cut off at the end of the
-  run, and one that only begins after it isn't listed. The alternative is a forecast for all of it.
-- **Should one bad hour flag a release?** Here its row is judged by its total. So it can say
-  "balanced" when the final balances flag one of its hours, if another hour gained water or the
-  other hours' tolerances cover the loss. The alternative is to name the flagged hours in the row.
-- **May two stretches show the same loss?** If a gauge works but the one below doesn't hear from it,
-  both post balances, and their stretches overlap. So there's no total for the whole river. The
-  alternative is to have the final balances keep only the shorter stretches where they exist.
+None.
 
 ## Rules that must always hold
 1. Each withdrawal and each tributary enters a balance exactly once, in whole liters, however often
@@ -34,8 +14,18 @@
 5. A late reading revises the balances that it belongs to. Once the network has recovered, the
    balances are those that a perfect network would have given.
 6. A gauge uses only its own description, its own meter and the messages that reach it.
+7. If any hour of a release has a balance from the dam to a gauge that's a loss, the gauge's row or
+   the line under it says "LOSS", and that's never a false alarm.
+8. Each hour of a release is counted at most once at a gauge: in its row, as an hour with no reading
+   of its own, or as still on its way.
 
 ## Other rules
+- Gauges start with no map. Each passes its own description downstream, learns of one more station
+  an hour, and may radio any gauge that it has learned of. A station whose description never arrived
+  can't be bridged, so a radio that's off for the whole run leaves both its stretches "unknown".
+- Too much water is flagged as a gain, by the same rule as a loss.
+- Two gauges may post stretches that overlap, and so show the same loss. There's no total for the
+  whole river.
 - A withdrawal or a leak is timed by the hour in which its water would have passed the gauge below
   it. Withdrawals are declared before the run, and are exact. Two equal lines are two withdrawals.
 - Tolerances add in full, over gauges and over hours. So a steady leak within the hourly tolerance
@@ -46,7 +36,19 @@
 - A gauge's postings are printed even while its radio is off.
 - Each silent gauge in a row is waited for in turn, for the whole `patience`. If the run ends first,
   those hours stay "unknown", and a longer `linger` bridges them.
-- A release's row says so when some of its hours have no balance and are left out.
+- A release's figures come from every logbook, collected after the run. So they can place a loss
+  where the final balances say "unknown".
+- A release's row is about the whole river in its hours, and is judged by its total. It says so when
+  some of its hours have no balance and are left out.
+- Up to three lines follow a gauge's row, in this order:
+  1. Under "balanced" or "GAIN", the sum of just the hours that are a loss when judged alone. A row
+     that says "LOSS" gets no such line, and hours of gain get none.
+  2. What the gauge should get in just the hours that lack nothing but its own reading.
+  3. The release's own liters for the hours of its heading that reach the gauge after the run, with
+     no other water added and nothing taken off. This also follows "gets it after the run".
+- Lines 1 and 2 run from the first hour that they count to the last, and say how many they count if
+  they skip some. Line 3 names the hours in which the water arrives.
+- Reports on 300 gauges below one dam needn't be faster than README.md says they are.
 - What's expected can be negative, if a withdrawal is fed by an undeclared gain.
 - Rivers join but don't fork: a gauge flows into at most one other.
 - A river is refused if withdrawals and leaks would take more than it holds in any hour.
