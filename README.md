@@ -32,7 +32,11 @@ and the loss is placed above Mill. After the table come the final balances, and 
       hours 7-9       LOSS      Ferry should get 495,573 ± 2,100 L in all, and is 27,997 ± 4,200 L short
 
 "In all" is the whole river in those hours: the release, the ordinary flow and the tributaries, less
-the declared withdrawals.
+the declared withdrawals. A line under a gauge's row gives what the row leaves out:
+
+      hour 20         LOSS      Farm is 5,074 ± 200 L short, judged hour by hour
+
+- "Judged hour by hour" is a loss that the row's total hides.
 
 ## River files
 [rivers/demo.river](rivers/demo.river) is one to start from. Numbers are whole, volumes are liters

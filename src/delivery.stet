@@ -3,12 +3,18 @@ import ./balance { Balance, Volume, total }
 import ./finding { find }
 import ./gauge { Gauge }
 import ./route { Stop }
-import ./station { Window }
+import ./station { Hour, Window }
 import ./stretch_rules { heard, is_traced, total_above }
 import ./upstream { Upstream }
 
-// The total of the hours that have a balance, and how many they are.
-pub data Delivery { whole: Balance, hour_count: Size }
+pub data Delivery {
+  whole: Balance,    // the total of the hours that have a balance
+  hour_count: Size,  // how many they are
+  hidden_loss: HiddenLoss?,
+}
+
+// The hours that are a loss when judged alone, though the whole isn't, and the total of just those.
+pub data HiddenLoss { hours: List<Hour>, sum: Balance }
 
 // What a gauge's own meter showed in an hour, if anything.
 pub spec fn logged(gauge: Gauge, hour: Int) -> Volume? {
@@ -84,7 +90,7 @@ pub fn delivery_at(known: Upstream, gauge: Gauge, hours: Window) -> Delivery {
   spec counted = balanced_hours(known, gauge, hours.first, hours.last + 1)
   claim result.hour_count == counted.size and adds_up(result.whole, known, gauge, counted)
 
-  var hourly = List<Balance>()
+  var hourly = List<Balance>(), losses = List<Balance>(), loss_hours = List<Hour>()
   for hour in hours.first..hours.last + 1 {
     spec done = balanced_hours(known, gauge, hours.first, hour)
 
@@ -92,8 +98,20 @@ pub fn delivery_at(known: Upstream, gauge: Gauge, hours: Window) -> Delivery {
     invariant every at, each in hourly { adds_up(each, known, gauge, [done[at]]) }
 
     finding = find(known, gauge.station, hour, gauge.logbook.entries[hour])
-    if finding is :balance(_, balance) { hourly.push(balance) }
+    :balance(_, balance) = finding else continue
+    hourly.push(balance)
+    if balance.verdict() is :loss {
+      losses.push(balance)
+      loss_hours.push(hour)
+    }
   }
 
-  Delivery { whole: total(hourly), hour_count: hourly.size }
+  whole = total(hourly)
+  hidden_loss: HiddenLoss? = if losses.is_empty() or whole.verdict() is :loss {
+    none
+  } else {
+    HiddenLoss { hours: loss_hours, sum: total(losses) }
+  }
+
+  Delivery { whole, hour_count: hourly.size, hidden_loss }
 }

@@ -159,6 +159,106 @@ test "a release is followed for just the hours that were measured" with scenario
   with_river(river, () => { expect run_command("river").stdout.contains(expected) })
 }
 
+fn expect_summary(river: Str, stdout: Str, seed: Int = 1) {
+  with_river(river, () => {
+    expect run_command("river --summary --seed {seed}") == CommandResult { stdout }
+  })
+}
+
+test "a theft in one hour is shown under a row that balances" with scenarios {
+  river = """
+    hours 41
+    gauge Dam tolerance 100
+    gauge Farm tolerance 100 from Dam 1
+    flow Dam 100000
+    release Dam 20000 hours 0-39
+    leak Farm 5000 hours 20
+    """
+
+  expected = """
+    Final balances
+      hours 1-19      balanced  Dam > Farm: 157 ± 3,800 L over
+      hour 20         LOSS      Dam > Farm: 5,074 ± 200 L short
+      hours 21-40     balanced  Dam > Farm: 611 ± 4,000 L over
+
+    Release of 20,000 L an hour from Dam, hours 0-39
+      hours 1-40      balanced  Farm should get 4,800,005 ± 4,000 L in all, and is 4,306 ± 8,000 L short
+      hour 20         LOSS      Farm is 5,074 ± 200 L short, judged hour by hour
+
+    Messages: 82 sent, 0 repeated, 0 lost
+
+    """
+
+  expect_summary(river, expected)
+}
+
+test "hours of loss are added up under a balance or a gain, and hours of gain aren't"
+    with scenarios {
+  river = """
+    hours 10
+    gauge Dam tolerance 0
+    gauge Mill tolerance 0 from Dam 1
+    gauge Farm tolerance 0 from Mill 2
+    flow Dam 1000
+    release Dam 500 hours 1-5
+    leak Mill 300 hours 2
+    leak Mill 100 hours 4
+    flow Mill 400 hours 5
+    flow Farm 50 hours 8
+    """
+
+  expected = """
+    Final balances
+      hour 1          balanced  Dam > Mill: 0 ± 0 L short
+      hour 2          LOSS      Dam > Mill: 300 ± 0 L short
+      hour 3          balanced  Dam > Mill: 0 ± 0 L short
+      hour 4          LOSS      Dam > Mill: 100 ± 0 L short
+      hour 5          GAIN      Dam > Mill: 400 ± 0 L over
+      hours 6-9       balanced  Dam > Mill: 0 ± 0 L short
+      hours 2-7       balanced  Mill > Farm: 0 ± 0 L short
+      hour 8          GAIN      Mill > Farm: 50 ± 0 L over
+      hour 9          balanced  Mill > Farm: 0 ± 0 L short
+
+    Release of 500 L an hour from Dam, hours 1-5
+      hours 2-6       balanced  Mill should get 7,500 ± 0 L in all, and is 0 ± 0 L short
+      hours 2-4       LOSS      Mill is 400 ± 0 L short, judged hour by hour (in 2 of these hours)
+      hours 4-8       GAIN      Farm should get 7,500 ± 0 L in all, and is 50 ± 0 L over
+      hours 4-6       LOSS      Farm is 400 ± 0 L short, judged hour by hour (in 2 of these hours)
+
+    Messages: 42 sent, 0 repeated, 0 lost
+
+    """
+
+  expect_summary(river, expected)
+}
+
+test "a steady leak is shown for just the hours in which it exceeds the tolerances" with scenarios {
+  river = """
+    hours 8
+    gauge Dam tolerance 1
+    gauge Farm tolerance 1 from Dam 1
+    flow Dam 1000
+    release Dam 500 hours 0-6
+    leak Farm 2
+    """
+
+  expected = """
+    Final balances
+      hour 1          LOSS      Dam > Farm: 3 ± 2 L short
+      hours 2-6       balanced  Dam > Farm: 8 ± 10 L short
+      hour 7          LOSS      Dam > Farm: 3 ± 2 L short
+
+    Release of 500 L an hour from Dam, hours 0-6
+      hours 1-7       balanced  Farm should get 10,501 ± 7 L in all, and is 14 ± 14 L short
+      hours 1-7       LOSS      Farm is 6 ± 4 L short, judged hour by hour (in 2 of these hours)
+
+    Messages: 16 sent, 0 repeated, 0 lost
+
+    """
+
+  expect_summary(river, expected, seed: 3)
+}
+
 test "with no file it runs the demo, and a seed repeats a run" with scenarios {
   with_river(demo, () => {
     expect run_command("") == run_command("river --seed 1")

@@ -86,7 +86,9 @@ pub fn releases(river: River, gauges: [Gauge]) -> Text {
       text += period(first, hours[hours.size - 1]) + "\n"
       for gauge in dam + 1..river.sites.size {
         travel = model.travel(dam, gauge) else continue
-        text += delivery(model, dam, gauge, hours.map(hour => hour + travel))
+        arrival = hours.map(hour => hour + travel)
+        text += delivery(model, dam, gauge, arrival)
+        text += hidden_loss(model, dam, gauge, arrival)
       }
     }
   }
@@ -110,6 +112,30 @@ fn delivery(model: Model, dam: GaugeId, gauge: GaugeId, arrival: [Hour]) -> Text
   due = "{sum.expected.with_commas()} ± {sum.inflow_tolerance.with_commas()} L"
   note = if hourly.size == hours.size { "" } else { " (in {hourly.size} of these hours)" }
   row(period(hours[0], last), sum, "{name} should get {due} in all, and is {shortfall(sum)}{note}")
+}
+
+fn hidden_loss(model: Model, dam: GaugeId, gauge: GaugeId, arrival: [Hour]) -> Text {
+  var whole = Figures {}, lost = Figures {}, counted = List<Hour>()
+  for hour in arrival.filter(each => each < model.river.hours) {
+    figures = model.delivered(dam, gauge, hour) else continue
+    whole.add(figures)
+    if verdict(figures) != "LOSS" { continue }
+    lost.add(figures)
+    counted.push(hour)
+  }
+
+  if verdict(whole) == "LOSS" { return "" }
+  name = model.river.sites[gauge].name
+  extra_line(counted, lost, "{name} is {shortfall(lost)}, judged hour by hour")
+}
+
+// A line under a gauge's row, or nothing if it would count no hours.
+fn extra_line(counted: [Hour], figures: Figures?, details: Str) -> Text {
+  first = counted.min() else return ""
+  last = counted.max() else return ""
+  has_gap = counted.any(hour => hour < last and not counted.has(hour + 1))
+  note = if has_gap { " (in {counted.size} of these hours)" } else { "" }
+  row(period(first, last), figures, details + note)
 }
 
 // A row of the journal, with one space between its columns.

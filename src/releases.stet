@@ -7,7 +7,7 @@ import ./delivery { Delivery, delivery_at, without_readings_on }
 import ./gauge { Gauge }
 import ./river { River }
 import ./route { route_from }
-import ./station { Window }
+import ./station { Hour, Window }
 import ./upstream { Upstream }
 import ./wording {
   discrepancy_text, hours_text, range_text, summary_row, verdict_word, with_commas,
@@ -49,13 +49,30 @@ fn row(river: River, known: Upstream, gauge: Gauge, arrival: Window) -> Text {
   hours = within_run(river, arrival)
     else return summary_row("from hour {arrival.first}", "unknown", "{name} gets it after the run")
 
-  Delivery { whole, hour_count } = delivery_at(known, gauge, hours)
+  Delivery { whole, hour_count, hidden_loss } = delivery_at(known, gauge, hours)
   if hour_count == 0 {
     return summary_row(hours_text(hours), "unknown", "{name} has no balance")
   }
 
   var outcome = "{name} should get {range_text(whole.expected())} in all"
   outcome += ", and is {discrepancy_text(whole.missing())}"
-  if hour_count <= hours.last - hours.first { outcome += " (in {hour_count} of these hours)" }
-  summary_row(hours_text(hours), verdict_word(whole.verdict()), outcome)
+  var text = counted_line(hours, hour_count, verdict_word(whole.verdict()), outcome)
+  if hidden_loss is some(loss) {
+    details = "{name} is {discrepancy_text(loss.sum.missing())}, judged hour by hour"
+    text += counted_line(span(loss.hours), loss.hours.size, verdict_word(:loss), details)
+  }
+
+  text
+}
+
+// A line whose figures come from `count` of these hours. It says so if that isn't all of them.
+fn counted_line(hours: Window, count: Size, verdict: Str, details: Str) -> Text {
+  note = if count <= hours.last - hours.first { " (in {count} of these hours)" } else { "" }
+  summary_row(hours_text(hours), verdict, details + note)
+}
+
+fn span(hours: [Hour]) -> Window {
+  require not hours.is_empty()
+
+  Window { first: hours[0], last: hours[hours.size - 1] }
 }

@@ -59,3 +59,22 @@ test "a release is judged by its total, and not by any one hour" {
   expect report_on(file, [[100, 100, 100], at_mill]).lines()[2]
     == "  hours 0-2       {verdict}  Mill should get 300 ± 12 L in all, and is {outcome}"
 }
+
+test "an hour is only a loss beyond its tolerances, and isn't repeated under a LOSS" {
+  file = """
+    hours 3
+    gauge Dam tolerance 4
+    gauge Mill tolerance 6 from Dam 0
+    release Dam 100
+    """
+
+  (at_mill, lines): (List<Int>, List<Str>) = each(
+    ([100, 90, 100], []),
+    ([100, 89, 100], ["  hour 1          LOSS      Mill is 11 ± 10 L short, judged hour by hour"]),
+    ([89, 88, 200], ["  hours 0-1       LOSS      Mill is 23 ± 20 L short, judged hour by hour"]),
+    ([100, 69, 100], []),
+    ([100, 111, 100], []),
+  )
+
+  expect report_on(file, [[100, 100, 100], at_mill]).lines()[3..] == lines
+}
