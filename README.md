@@ -35,8 +35,10 @@ and the loss is placed above Mill. After the table come the final balances, and 
 the declared withdrawals. A line under a gauge's row gives what the row leaves out:
 
       hour 20         LOSS      Farm is 5,074 ± 200 L short, judged hour by hour
+      hours 25-26     unknown   Farm should get 240,034 ± 200 L in all, and has no reading of its own
 
 - "Judged hour by hour" is a loss that the row's total hides.
+- "No reading of its own" is what should have come while the gauge's meter was off.
 
 ## River files
 [rivers/demo.river](rivers/demo.river) is one to start from. Numbers are whole, volumes are liters

@@ -115,3 +115,19 @@ pub fn delivery_at(known: Upstream, gauge: Gauge, hours: Window) -> Delivery {
 
   Delivery { whole, hour_count: hourly.size, hidden_loss }
 }
+
+// What should have reached a gauge in the hours that lack nothing but its own reading.
+pub data Unmeasured { hours: List<Hour>, expected: Volume }
+
+pub fn unmeasured_at(known: Upstream, gauge: Gauge, hours: Window) -> Unmeasured? {
+  var counted = List<Hour>(), expected = Volume.zero()
+  for hour in hours.first..hours.last + 1 {
+    if gauge.logbook.entries[hour] is not none { continue }
+    account = known.arriving(gauge.station, hour) else continue
+    due = Volume { ..account.inflow, liters: account.inflow.liters - account.withdrawn }
+    expected = expected.plus(due)
+    counted.push(hour)
+  }
+
+  if counted.is_empty() { none } else { Unmeasured { hours: counted, expected } }
+}

@@ -149,8 +149,10 @@ test "a release is followed for just the hours that were measured" with scenario
   expected = """
     Release of 100 L an hour from A, hours 2-5
       hours 3-5       balanced  B should get 200 ± 0 L in all, and is 0 ± 0 L short (in 2 of these hours)
+      hour 4          unknown   B should get 100 ± 0 L in all, and has no reading of its own
       hours 4-5       balanced  C should get 200 ± 0 L in all, and is 0 ± 0 L short
       hour 5          unknown   D has no balance
+      hour 5          unknown   D should get 100 ± 0 L in all, and has no reading of its own
       from hour 6     unknown   E gets it after the run
 
     Messages:
@@ -257,6 +259,44 @@ test "a steady leak is shown for just the hours in which it exceeds the toleranc
     """
 
   expect_summary(river, expected, seed: 3)
+}
+
+test "a gauge whose meter is off is told what it should get, where that can be traced"
+    with scenarios {
+  river = """
+    hours 10
+    gauge Dam tolerance 0
+    gauge Creek tolerance 0
+    gauge Mill tolerance 0 from Dam 2 from Creek 1
+    gauge Farm tolerance 0 from Mill 1
+    flow Dam 1000
+    flow Creek 200
+    release Dam 500 hours 2-5
+    withdraw Mill 100
+    withdraw Farm 50 hours 7-
+    leak Mill 30 hours 4
+    meter-off Farm
+    meter-off Creek hours 4
+    """
+
+  expected = """
+    Final balances
+      hours 2-3       balanced  Dam + Creek > Mill: 0 ± 0 L short
+      hour 4          LOSS      Dam + Creek > Mill: 30 ± 0 L short
+      hour 5          unknown   Mill has no reading from Creek
+      hours 6-9       balanced  Dam + Creek > Mill: 0 ± 0 L short
+      hours 1-9       unknown   Farm has no reading of its own
+
+    Release of 500 L an hour from Dam, hours 2-5
+      hours 4-7       LOSS      Mill should get 4,800 ± 0 L in all, and is 30 ± 0 L short (in 3 of these hours)
+      hours 5-8       unknown   Farm has no balance
+      hours 5-8       unknown   Farm should get 4,700 ± 0 L in all, and has no reading of its own (in 3 of these hours)
+
+    Messages: 64 sent, 0 repeated, 0 lost
+
+    """
+
+  expect_summary(river, expected)
 }
 
 test "with no file it runs the demo, and a seed repeats a run" with scenarios {

@@ -90,13 +90,17 @@ pub fn Model.travel(self, dam: GaugeId, gauge: GaugeId) -> Hour? {
   none
 }
 
+// One hour's sums for the whole way from a dam to a gauge, whether or not its own meter is on.
+pub fn Model.tally_from(self, dam: GaugeId, gauge: GaugeId, hour: Hour) -> Tally? {
+  @tally(gauge, hour, (id, at) => {
+    @is_meter_off(id, at) or (id != dam and @travel(dam, id) is not none)
+  })
+}
+
 // One hour's figures for the whole way from a dam to a gauge, or none if a reading is lacking.
 pub fn Model.delivered(self, dam: GaugeId, gauge: GaugeId, hour: Hour) -> Figures? {
   measured = try @gauges[gauge].logbook.entries[hour]
-  tally = try @tally(gauge, hour, (id, at) => {
-    @is_meter_off(id, at) or (id != dam and @travel(dam, id) is not none)
-  })
-
+  tally = try @tally_from(dam, gauge, hour)
   figures = Figures {
     expected: Int(tally.inflow - tally.withdrawn),
     inflow_tolerance: Int(tally.tolerance),

@@ -89,6 +89,7 @@ pub fn releases(river: River, gauges: [Gauge]) -> Text {
         arrival = hours.map(hour => hour + travel)
         text += delivery(model, dam, gauge, arrival)
         text += hidden_loss(model, dam, gauge, arrival)
+        text += unmeasured(model, dam, gauge, arrival)
       }
     }
   }
@@ -127,6 +128,20 @@ fn hidden_loss(model: Model, dam: GaugeId, gauge: GaugeId, arrival: [Hour]) -> T
   if verdict(whole) == "LOSS" { return "" }
   name = model.river.sites[gauge].name
   extra_line(counted, lost, "{name} is {shortfall(lost)}, judged hour by hour")
+}
+
+fn unmeasured(model: Model, dam: GaugeId, gauge: GaugeId, arrival: [Hour]) -> Text {
+  var liters = 0, tolerance = 0, counted = List<Hour>()
+  for hour in arrival.filter(each => each < model.river.hours and model.is_meter_off(gauge, each)) {
+    tally = model.tally_from(dam, gauge, hour) else continue
+    liters += Int(tally.inflow - tally.withdrawn)
+    tolerance += Int(tally.tolerance)
+    counted.push(hour)
+  }
+
+  name = model.river.sites[gauge].name
+  due = "{liters.with_commas()} ± {tolerance.with_commas()} L"
+  extra_line(counted, none, "{name} should get {due} in all, and has no reading of its own")
 }
 
 // A line under a gauge's row, or nothing if it would count no hours.

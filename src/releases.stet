@@ -3,7 +3,7 @@
 // A gauge's own balances start from its neighbors' readings, so they leave out what was lost
 // further up. These start from the dam, by bridging over every gauge on the way as if it were
 // silent. They're made after the run, from the gauges' logbooks.
-import ./delivery { Delivery, delivery_at, without_readings_on }
+import ./delivery { Delivery, delivery_at, unmeasured_at, without_readings_on }
 import ./gauge { Gauge }
 import ./river { River }
 import ./route { route_from }
@@ -27,7 +27,7 @@ pub fn report(river: River, gauges: [Gauge]) -> Text {
       text += "\nRelease of {rate} L an hour from {site.name}, {hours_text(hours)}\n"
       for stop in route {
         arrival = Window { first: hours.first + stop.travel, last: hours.last + stop.travel }
-        text += row(river, known, gauges[stop.gauge], arrival)
+        text += gauge_lines(river, known, gauges[stop.gauge], arrival)
       }
     }
   }
@@ -44,12 +44,24 @@ fn within_run(river: River, hours: Window) -> Window? {
   if part.first <= part.last { part } else { none }
 }
 
-fn row(river: River, known: Upstream, gauge: Gauge, arrival: Window) -> Text {
+// A gauge's row, and the lines that give what it leaves out.
+fn gauge_lines(river: River, known: Upstream, gauge: Gauge, arrival: Window) -> Text {
   name = river.sites[gauge.station.id].name
   hours = within_run(river, arrival)
     else return summary_row("from hour {arrival.first}", "unknown", "{name} gets it after the run")
 
-  Delivery { whole, hour_count, hidden_loss } = delivery_at(known, gauge, hours)
+  var text = measured_lines(name, hours, delivery_at(known, gauge, hours))
+  if unmeasured_at(known, gauge, hours) is some(part) {
+    details = "{name} should get {range_text(part.expected)} in all, and has no reading of its own"
+    text += counted_line(span(part.hours), part.hours.size, "unknown", details)
+  }
+
+  text
+}
+
+// The row itself, and any loss that its total hides.
+fn measured_lines(name: Str, hours: Window, delivery: Delivery) -> Text {
+  Delivery { whole, hour_count, hidden_loss } = delivery
   if hour_count == 0 {
     return summary_row(hours_text(hours), "unknown", "{name} has no balance")
   }

@@ -9,11 +9,11 @@ test "the release rows are the model's, whatever the network does" (seed: Int) {
 }
 
 // The report on a river whose gauges showed these readings, a list for each gauge.
-fn report_on(file: Str, readings: [List<Int>]) -> Text {
+fn report_on(file: Str, readings: [List<Int?>]) -> Text {
   river = river_file.parse(file).river
   var gauges = river.sites.map(site => Gauge(site.station, 0))
   for id, logbook in readings {
-    for liters in logbook { gauges[id].measure(liters) }
+    for liters in logbook { gauges[id].measure(liters.map(shown => i128(shown))) }
   }
 
   report(river, gauges)
@@ -31,7 +31,7 @@ test "a release is followed through a confluence from any of its tributaries" {
     withdraw Weir 7
     """
 
-  readings: List<List<Int>> = [[1, 2, 800, 4], [5000, 0, 0, 0], [0, 0, 5000, 0], [0, 0, 0, 5400]]
+  readings: List<List<Int?>> = [[1, 2, 800, 4], [5000, 0, 0, 0], [0, 0, 5000, 0], [0, 0, 0, 5400]]
   expect report_on(file, readings) == """
 
     Release of 5,000 L an hour from Dam, hour 0
@@ -49,7 +49,7 @@ test "a release is judged by its total, and not by any one hour" {
     release Dam 100
     """
 
-  (at_mill, verdict, outcome): (List<Int>, Str, Str) = each(
+  (at_mill, verdict, outcome): (List<Int?>, Str, Str) = each(
     ([100, 69, 100], "LOSS    ", "31 ± 30 L short"),
     ([100, 70, 100], "balanced", "30 ± 30 L short"),
     ([85, 100, 85], "balanced", "30 ± 30 L short"),
@@ -68,7 +68,7 @@ test "an hour is only a loss beyond its tolerances, and isn't repeated under a L
     release Dam 100
     """
 
-  (at_mill, lines): (List<Int>, List<Str>) = each(
+  (at_mill, lines): (List<Int?>, List<Str>) = each(
     ([100, 90, 100], []),
     ([100, 89, 100], ["  hour 1          LOSS      Mill is 11 ± 10 L short, judged hour by hour"]),
     ([89, 88, 200], ["  hours 0-1       LOSS      Mill is 23 ± 20 L short, judged hour by hour"]),
@@ -77,4 +77,19 @@ test "an hour is only a loss beyond its tolerances, and isn't repeated under a L
   )
 
   expect report_on(file, [[100, 100, 100], at_mill]).lines()[3..] == lines
+}
+
+test "nothing is guessed for an hour that the dam didn't measure either" {
+  file = """
+    hours 4
+    gauge Dam tolerance 4
+    gauge Mill tolerance 6 from Dam 0
+    release Dam 100
+    withdraw Mill 10
+    """
+
+  expect report_on(file, [[none, 101, 103, none], [none, none, none, 90]]).lines()[2..] == [
+    "  hours 0-3       unknown   Mill has no balance",
+    "  hours 1-2       unknown   Mill should get 184 ± 8 L in all, and has no reading of its own",
+  ]
 }
