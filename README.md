@@ -32,13 +32,19 @@ and the loss is placed above Mill. After the table come the final balances, and 
       hours 7-9       LOSS      Ferry should get 495,573 ± 2,100 L in all, and is 27,997 ± 4,200 L short
 
 "In all" is the whole river in those hours: the release, the ordinary flow and the tributaries, less
-the declared withdrawals. A line under a gauge's row gives what the row leaves out:
+the declared withdrawals. Up to three lines under a gauge's row give what it leaves out, as here for
+another river:
 
       hour 20         LOSS      Farm is 5,074 ± 200 L short, judged hour by hour
       hours 25-26     unknown   Farm should get 240,034 ± 200 L in all, and has no reading of its own
+      hour 41         unknown   20,000 L of the release is still on its way to Farm
 
 - "Judged hour by hour" is a loss that the row's total hides.
 - "No reading of its own" is what should have come while the gauge's meter was off.
+- "Still on its way" left the dam during the run, and arrives after it. It's the release alone.
+
+Water that leaves the dam after the run isn't reported. A release's heading stops at the run's last
+hour, and one that only begins later isn't listed.
 
 ## River files
 [rivers/demo.river](rivers/demo.river) is one to start from. Numbers are whole, volumes are liters

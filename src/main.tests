@@ -150,10 +150,14 @@ test "a release is followed for just the hours that were measured" with scenario
     Release of 100 L an hour from A, hours 2-5
       hours 3-5       balanced  B should get 200 ± 0 L in all, and is 0 ± 0 L short (in 2 of these hours)
       hour 4          unknown   B should get 100 ± 0 L in all, and has no reading of its own
+      hour 6          unknown   100 L of the release is still on its way to B
       hours 4-5       balanced  C should get 200 ± 0 L in all, and is 0 ± 0 L short
+      hours 6-7       unknown   200 L of the release is still on its way to C
       hour 5          unknown   D has no balance
       hour 5          unknown   D should get 100 ± 0 L in all, and has no reading of its own
+      hours 6-8       unknown   300 L of the release is still on its way to D
       from hour 6     unknown   E gets it after the run
+      hours 6-9       unknown   400 L of the release is still on its way to E
 
     Messages:
     """
@@ -297,6 +301,94 @@ test "a gauge whose meter is off is told what it should get, where that can be t
     """
 
   expect_summary(river, expected)
+}
+
+test "water that the end of the run overtakes is still on its way" with scenarios {
+  river = """
+    hours 6
+    gauge Dam tolerance 0
+    gauge Mill tolerance 0 from Dam 0
+    gauge Weir tolerance 0 from Mill 2
+    gauge Farm tolerance 0 from Weir 5
+    flow Dam 1000
+    release Dam 700 hours 3-9
+    """
+
+  expected = """
+    Final balances
+      hours 0-5       balanced  Dam > Mill: 0 ± 0 L short
+      hours 2-5       balanced  Mill > Weir: 0 ± 0 L short
+      hour 5          balanced  Weir > Farm: 0 ± 0 L short
+
+    Release of 700 L an hour from Dam, hours 3-5
+      hours 3-5       balanced  Mill should get 5,100 ± 0 L in all, and is 0 ± 0 L short
+      hour 5          balanced  Weir should get 1,700 ± 0 L in all, and is 0 ± 0 L short
+      hours 6-7       unknown   1,400 L of the release is still on its way to Weir
+      from hour 10    unknown   Farm gets it after the run
+      hours 10-12     unknown   2,100 L of the release is still on its way to Farm
+
+    Messages: 42 sent, 0 repeated, 0 lost
+
+    """
+
+  expect_summary(river, expected)
+}
+
+test "each release gets its own lines, in order" with scenarios {
+  river = """
+    hours 8
+    gauge Dam tolerance 0
+    gauge Farm tolerance 0 from Dam 2
+    flow Dam 1000
+    release Dam 500 hours 1-6
+    release Dam 200 hours 2-3
+    leak Farm 80 hours 4
+    flow Farm 80 hours 7
+    meter-off Farm hours 5-6
+    """
+
+  expected = """
+    Final balances
+      hours 2-3       balanced  Dam > Farm: 0 ± 0 L short
+      hour 4          LOSS      Dam > Farm: 80 ± 0 L short
+      hours 5-6       unknown   Farm has no reading of its own
+      hour 7          GAIN      Dam > Farm: 80 ± 0 L over
+
+    Release of 500 L an hour from Dam, hours 1-6
+      hours 3-7       balanced  Farm should get 4,700 ± 0 L in all, and is 0 ± 0 L short (in 3 of these hours)
+      hour 4          LOSS      Farm is 80 ± 0 L short, judged hour by hour
+      hours 5-6       unknown   Farm should get 3,200 ± 0 L in all, and has no reading of its own
+      hour 8          unknown   500 L of the release is still on its way to Farm
+
+    Release of 200 L an hour from Dam, hours 2-3
+      hours 4-5       LOSS      Farm should get 1,700 ± 0 L in all, and is 80 ± 0 L short (in 1 of these hours)
+      hour 5          unknown   Farm should get 1,700 ± 0 L in all, and has no reading of its own
+
+    Messages: 16 sent, 0 repeated, 0 lost
+
+    """
+
+  expect_summary(river, expected)
+}
+
+test "the most water on the longest way is counted exactly" with scenarios {
+  river = """
+    hours 200
+    gauge A tolerance 0
+    gauge B tolerance 0 from A 4294967295
+    release A {1 << 56}
+    """
+
+  expected = """
+      from hour 4294967295 unknown   B gets it after the run
+      hours 4294967295-4294967494 unknown   14,411,518,807,585,587,200 L of the release is still on its way to B
+
+    Messages:
+    """
+
+  with_river(river, () => {
+    expect run_command("river --summary").stdout.contains(expected)
+  })
 }
 
 test "with no file it runs the demo, and a seed repeats a run" with scenarios {

@@ -90,6 +90,7 @@ pub fn releases(river: River, gauges: [Gauge]) -> Text {
         text += delivery(model, dam, gauge, arrival)
         text += hidden_loss(model, dam, gauge, arrival)
         text += unmeasured(model, dam, gauge, arrival)
+        text += on_its_way(river, release.liters, gauge, arrival)
       }
     }
   }
@@ -142,6 +143,16 @@ fn unmeasured(model: Model, dam: GaugeId, gauge: GaugeId, arrival: [Hour]) -> Te
   name = model.river.sites[gauge].name
   due = "{liters.with_commas()} ± {tolerance.with_commas()} L"
   extra_line(counted, none, "{name} should get {due} in all, and has no reading of its own")
+}
+
+fn on_its_way(river: River, hourly_liters: Int, gauge: GaugeId, arrival: [Hour]) -> Text {
+  late = arrival.filter(hour => hour >= river.hours)
+  liters = late.sum(_ => hourly_liters).with_commas()
+  extra_line(
+    late,
+    none,
+    "{liters} L of the release is still on its way to {river.sites[gauge].name}",
+  )
 }
 
 // A line under a gauge's row, or nothing if it would count no hours.

@@ -3,6 +3,7 @@
 // A gauge's own balances start from its neighbors' readings, so they leave out what was lost
 // further up. These start from the dam, by bridging over every gauge on the way as if it were
 // silent. They're made after the run, from the gauges' logbooks.
+import ./balance { Liters }
 import ./delivery { Delivery, delivery_at, unmeasured_at, without_readings_on }
 import ./gauge { Gauge }
 import ./river { River }
@@ -28,6 +29,11 @@ pub fn report(river: River, gauges: [Gauge]) -> Text {
       for stop in route {
         arrival = Window { first: hours.first + stop.travel, last: hours.last + stop.travel }
         text += gauge_lines(river, known, gauges[stop.gauge], arrival)
+        if on_its_way(river, release.liters, arrival) is some(late) {
+          name = river.sites[stop.gauge].name
+          details = "{with_commas(late.liters)} L of the release is still on its way to {name}"
+          text += summary_row(hours_text(late.hours), "unknown", details)
+        }
       }
     }
   }
@@ -44,7 +50,16 @@ fn within_run(river: River, hours: Window) -> Window? {
   if part.first <= part.last { part } else { none }
 }
 
-// A gauge's row, and the lines that give what it leaves out.
+// The part of a release that reaches a gauge after the run, and the hours in which it does.
+data OnItsWay { hours: Window, liters: Liters }
+
+fn on_its_way(river: River, hourly_liters: Size, arrival: Window) -> OnItsWay? {
+  hours = Window { first: max(arrival.first, Int(river.hours)), last: arrival.last }
+  if hours.first > hours.last { return none }
+  OnItsWay { hours, liters: i128(hourly_liters) * (hours.last - hours.first + 1) }
+}
+
+// A gauge's row, and the lines that give what it leaves out of its own hours.
 fn gauge_lines(river: River, known: Upstream, gauge: Gauge, arrival: Window) -> Text {
   name = river.sites[gauge.station.id].name
   hours = within_run(river, arrival)
