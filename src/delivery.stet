@@ -3,7 +3,7 @@ import ./balance { Balance, Volume, total }
 import ./finding { find }
 import ./gauge { Gauge }
 import ./route { Stop }
-import ./station { Hour, Window }
+import ./station { Hour, Station, Window }
 import ./stretch_rules { heard, is_traced, total_above }
 import ./upstream { Upstream }
 
@@ -86,9 +86,31 @@ pub spec fn adds_up(whole: Balance, known: Upstream, gauge: Gauge, hours: [Int])
     and whole.measured.tolerance == hours.sum(hour => logged_tolerance(gauge, hour))
 }
 
+// Whether an hour's balance is short by more than that hour's combined tolerances.
+pub spec fn is_loss_alone(known: Upstream, gauge: Gauge, hour: Int) -> Bool {
+  station = gauge.station
+  due = total_above(known, :inflow, station, hour) - total_above(known, :withdrawn, station, hour)
+  due - logged_liters(gauge, hour)
+    > total_above(known, :tolerance, station, hour) + logged_tolerance(gauge, hour)
+}
+
+pub spec fn losing_hours(known: Upstream, gauge: Gauge, first: Int, end: Int) -> [Int] {
+  balanced_hours(known, gauge, first, end).filter(hour => is_loss_alone(known, gauge, hour))
+}
+
 pub fn delivery_at(known: Upstream, gauge: Gauge, hours: Window) -> Delivery {
   spec counted = balanced_hours(known, gauge, hours.first, hours.last + 1)
   claim result.hour_count == counted.size and adds_up(result.whole, known, gauge, counted)
+
+  // If any hour is a loss, then either the whole is one or the hours are named, and never both.
+  spec losing = losing_hours(known, gauge, hours.first, hours.last + 1)
+  claim (result.hidden_loss is not none)
+    == (losing.size > 0 and result.whole.deserved_verdict() is not :loss)
+  claim if result.hidden_loss is some(loss) {
+    loss.hours == losing
+      and adds_up(loss.sum, known, gauge, losing)
+      and loss.sum.deserved_verdict() is :loss
+  }
 
   var hourly = List<Balance>(), losses = List<Balance>(), loss_hours = List<Hour>()
   for hour in hours.first..hours.last + 1 {
@@ -96,6 +118,10 @@ pub fn delivery_at(known: Upstream, gauge: Gauge, hours: Window) -> Delivery {
 
     invariant hourly.size == done.size
     invariant every at, each in hourly { adds_up(each, known, gauge, [done[at]]) }
+    invariant loss_hours == losing_hours(known, gauge, hours.first, hour)
+    invariant losses.size == loss_hours.size
+    invariant every at, each in losses { adds_up(each, known, gauge, [loss_hours[at]]) }
+    invariant every each in losses { each.deserved_verdict() is :loss }
 
     finding = find(known, gauge.station, hour, gauge.logbook.entries[hour])
     :balance(_, balance) = finding else continue
@@ -119,9 +145,32 @@ pub fn delivery_at(known: Upstream, gauge: Gauge, hours: Window) -> Delivery {
 // What should have reached a gauge in the hours that lack nothing but its own reading.
 pub data Unmeasured { hours: List<Hour>, expected: Volume }
 
+// The hours in `first..end` for which every branch above the gauge has a reading, but it has none.
+pub spec fn unmeasured_hours(known: Upstream, gauge: Gauge, first: Int, end: Int) -> [Int] {
+  range_list(first, end).filter(hour => {
+    logged(gauge, hour) is none and is_traced(known, gauge.station, hour)
+  })
+}
+
+// Each of these hours counts once, as it would in a balance.
+pub spec fn is_due_in(expected: Volume, known: Upstream, station: Station, hours: [Int]) -> Bool {
+  inflow = hours.sum(hour => total_above(known, :inflow, station, hour))
+  expected.liters == inflow - hours.sum(hour => total_above(known, :withdrawn, station, hour))
+    and expected.tolerance == hours.sum(hour => total_above(known, :tolerance, station, hour))
+}
+
 pub fn unmeasured_at(known: Upstream, gauge: Gauge, hours: Window) -> Unmeasured? {
+  spec wanted = unmeasured_hours(known, gauge, hours.first, hours.last + 1)
+  claim (result is not none) == (wanted.size > 0)
+  claim if result is some(part) {
+    part.hours == wanted and is_due_in(part.expected, known, gauge.station, wanted)
+  }
+
   var counted = List<Hour>(), expected = Volume.zero()
   for hour in hours.first..hours.last + 1 {
+    invariant counted == unmeasured_hours(known, gauge, hours.first, hour)
+    invariant is_due_in(expected, known, gauge.station, counted)
+
     if gauge.logbook.entries[hour] is not none { continue }
     account = known.arriving(gauge.station, hour) else continue
     due = Volume { ..account.inflow, liters: account.inflow.liters - account.withdrawn }

@@ -54,6 +54,15 @@ fn within_run(river: River, hours: Window) -> Window? {
 data OnItsWay { hours: Window, liters: Liters }
 
 fn on_its_way(river: River, hourly_liters: Size, arrival: Window) -> OnItsWay? {
+  claim every hour: Int {
+    (result is some(late) and late.hours.has(hour)) == (arrival.has(hour) and hour >= river.hours)
+  }
+
+  claim if result is some(late) {
+    late.hours.first <= late.hours.last
+      and late.liters == hourly_liters * (late.hours.last - late.hours.first + 1)
+  }
+
   hours = Window { first: max(arrival.first, Int(river.hours)), last: arrival.last }
   if hours.first > hours.last { return none }
   OnItsWay { hours, liters: i128(hourly_liters) * (hours.last - hours.first + 1) }
