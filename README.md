@@ -109,7 +109,16 @@ The proofs are about the figures before they're printed, and cover any call that
 - If the meters keep within their tolerances, what would have arrived had nothing gone missing is
   within the "should get" range, and what really went missing is within the other. The total's
   verdict is never a false alarm, and flags any loss of more than twice the combined tolerances.
-- Putting these together is only tested: which releases get rows, and which hours each row is given.
+- If any of those hours is a loss when judged alone and the total isn't, exactly those hours are
+  named and summed. With such meters, each of them really lost water, and what they lost is within
+  the range given. An hour that lost more than twice its own combined tolerances is always named,
+  unless the total is a loss.
+- "No reading of its own" sums exactly the given hours that lack nothing but the gauge's reading.
+  With such meters, what would have arrived had nothing gone missing is within its range.
+- "Still on its way" has exactly the hours of arrival that come after the run, and the release's
+  liters for each. No hour counts twice among the total, "no reading" and "still on its way".
+- Putting these together is only tested: which releases get rows, the hours of arrival that each
+  gauge is given, and how the lines are printed, with their first and last hours.
 
 It's also proved that a river file which is accepted has no fork, so that a gauge with true
 descriptions meets no gauge twice in one balance; that the simulated meters keep within their
@@ -121,7 +130,7 @@ hour that it could use, that a recovered network gives a perfect one's balances,
 network and true flows, the rest of reading a file, and all that's printed. Generated rivers and
 faults are compared, hour by hour, with a model that sees everything, and with the same river on a
 perfect network. They're also run through the command as files, and each journal row, final balance
-and release row is compared with a model's.
+and line of a release is compared with a model's.
 
 A year of a 100-gauge river takes about 2 seconds and 400 MB, and 1.2 GB if every radio is off for
 2,000 hours of it. A release costs at least the square of the gauges below its dam: one that lasts

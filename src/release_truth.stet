@@ -2,9 +2,11 @@
 // is the volume that really passed a gauge.
 import ./conservation { are_meters_honest, lost_in_stretch, the_expected_range_is_true }
 import ./delivery {
-  balanced_hours, delivery_at, logged, logged_liters, logged_tolerance, without_readings_on,
+  balanced_hours, delivery_at, logged, logged_liters, logged_tolerance, losing_hours, unmeasured_at,
+  unmeasured_hours, without_readings_on,
 }
 import ./gauge { Gauge }
+import ./releases { on_its_way, within_run }
 import ./river { River }
 import ./route { Stop, follows_the_water, reached, route_from }
 import ./station { Station, Window }
@@ -34,32 +36,120 @@ pub proof fn deliveries_tell_the_truth(
       and (if lost > 2 * whole.missing().tolerance { whole.verdict() is :loss })
   }
 
-  sums_are_true(known, flow, gauge, counted)
+  expected_sums_are_true(known, flow, gauge.station, counted)
+  measured_sums_are_true(flow, gauge, counted)
 }
 
-proof fn sums_are_true(known: Upstream, flow: fn(Int, Int) -> Int, gauge: Gauge, hours: [Int]) {
+// No loss is made up hour by hour, and no total covers up an hour's large loss.
+pub proof fn hourly_losses_tell_the_truth(
+  known: Upstream,
+  flow: fn(Int, Int) -> Int,
+  gauge: Gauge,
+  hours: Window,
+  hour: Int,
+) {
   spec station = gauge.station
 
   require are_meters_honest(known, flow)
-  require every hour in hours {
-    is_traced(known, station, hour)
-      and logged(gauge, hour) is some(reading)
-      and reading.covers(flow(station.id, hour))
+  require every at: Int {
+    if logged(gauge, at) is some(reading) { reading.covers(flow(station.id, at)) }
   }
+
+  spec lost = lost_in_stretch(known, flow, station, hour)
+  claim if delivery_at(known, gauge, hours) returns delivery
+      and delivery.hidden_loss is some(loss) {
+    loss.sum.missing().covers(loss.hours.sum(at => lost_in_stretch(known, flow, station, at)))
+      and (if loss.hours.has(hour) { lost > 0 })
+  }
+
+  spec tolerance = total_above(known, :tolerance, station, hour) + logged_tolerance(gauge, hour)
+  spec counted = balanced_hours(known, gauge, hours.first, hours.last + 1)
+  claim if delivery_at(known, gauge, hours) returns delivery
+      and counted.has(hour)
+      and lost > 2 * tolerance {
+    delivery.whole.verdict() is :loss
+      or (delivery.hidden_loss is some(loss) and loss.hours.has(hour))
+  }
+
+  spec losing = losing_hours(known, gauge, hours.first, hours.last + 1)
+  expected_sums_are_true(known, flow, station, losing)
+  measured_sums_are_true(flow, gauge, losing)
+  if counted.has(hour) { the_expected_range_is_true(known, flow, station, hour) }
+}
+
+// What a gauge with no reading is told to expect is what came, plus what went missing on the way.
+pub proof fn unmeasured_hours_tell_the_truth(
+  known: Upstream,
+  flow: fn(Int, Int) -> Int,
+  gauge: Gauge,
+  hours: Window,
+) {
+  require are_meters_honest(known, flow)
+
+  claim if unmeasured_at(known, gauge, hours) is some(part) {
+    arrived = part.hours.sum(hour => flow(gauge.station.id, hour))
+    lost = part.hours.sum(hour => lost_in_stretch(known, flow, gauge.station, hour))
+    part.expected.covers(arrived + lost)
+  }
+
+  spec counted = unmeasured_hours(known, gauge, hours.first, hours.last + 1)
+  expected_sums_are_true(known, flow, gauge.station, counted)
+}
+
+// An hour is counted at most once: in the row, as unmeasured or as still on its way.
+pub proof fn no_hour_counts_twice(
+  river: River,
+  known: Upstream,
+  gauge: Gauge,
+  liters: Size,
+  arrival: Window,
+  hour: Int,
+) {
+  claim if within_run(river, arrival) is some(hours) {
+    in_row = balanced_hours(known, gauge, hours.first, hours.last + 1).count(at => at == hour)
+    unmeasured = if unmeasured_at(known, gauge, hours) is some(part) {
+      part.hours.count(at => at == hour)
+    } else {
+      0
+    }
+
+    is_late = on_its_way(river, liters, arrival) is some(late) and late.hours.has(hour)
+    in_row + unmeasured <= if is_late { 0 } else { 1 }
+  }
+}
+
+proof fn expected_sums_are_true(
+  known: Upstream,
+  flow: fn(Int, Int) -> Int,
+  station: Station,
+  hours: [Int],
+) {
+  require are_meters_honest(known, flow)
+  require every hour in hours { is_traced(known, station, hour) }
 
   spec arrived = hours.sum(hour => flow(station.id, hour))
   spec lost = hours.sum(hour => lost_in_stretch(known, flow, station, hour))
   spec expected = hours.sum(hour => total_above(known, :inflow, station, hour))
     - hours.sum(hour => total_above(known, :withdrawn, station, hour))
-  spec measured = hours.sum(hour => logged_liters(gauge, hour))
   claim (expected - arrived - lost).abs()
     <= hours.sum(hour => total_above(known, :tolerance, station, hour))
-  claim (measured - arrived).abs() <= hours.sum(hour => logged_tolerance(gauge, hour))
 
   if hours.last() is some(last) {
-    sums_are_true(known, flow, gauge, hours[..hours.size - 1])
+    expected_sums_are_true(known, flow, station, hours[..hours.size - 1])
     the_expected_range_is_true(known, flow, station, last)
   }
+}
+
+proof fn measured_sums_are_true(flow: fn(Int, Int) -> Int, gauge: Gauge, hours: [Int]) {
+  require every hour in hours {
+    logged(gauge, hour) is some(reading) and reading.covers(flow(gauge.station.id, hour))
+  }
+
+  spec arrived = hours.sum(hour => flow(gauge.station.id, hour))
+  spec measured = hours.sum(hour => logged_liters(gauge, hour))
+  claim (measured - arrived).abs() <= hours.sum(hour => logged_tolerance(gauge, hour))
+
+  if hours.size > 0 { measured_sums_are_true(flow, gauge, hours[..hours.size - 1]) }
 }
 
 // Each stop's stretch reaches back to the dam, in the very hour that the water left it. So nothing

@@ -41,7 +41,7 @@ pub fn report(river: River, gauges: [Gauge]) -> Text {
   text
 }
 
-fn within_run(river: River, hours: Window) -> Window? {
+pub fn within_run(river: River, hours: Window) -> Window? {
   claim every hour: Int {
     (result is some(part) and part.has(hour)) == (hours.has(hour) and 0 <= hour < river.hours)
   }
@@ -51,9 +51,9 @@ fn within_run(river: River, hours: Window) -> Window? {
 }
 
 // The part of a release that reaches a gauge after the run, and the hours in which it does.
-data OnItsWay { hours: Window, liters: Liters }
+pub data OnItsWay { hours: Window, liters: Liters }
 
-fn on_its_way(river: River, hourly_liters: Size, arrival: Window) -> OnItsWay? {
+pub fn on_its_way(river: River, hourly_liters: Size, arrival: Window) -> OnItsWay? {
   claim every hour: Int {
     (result is some(late) and late.hours.has(hour)) == (arrival.has(hour) and hour >= river.hours)
   }
