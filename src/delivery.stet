@@ -133,6 +133,8 @@ pub fn delivery_at(known: Upstream, gauge: Gauge, hours: Window) -> Delivery {
   }
 
   whole = total(hourly)
+  proof hours_add_up(hourly, known, gauge, counted)
+  proof hours_add_up(losses, known, gauge, losing)
   hidden_loss: HiddenLoss? = if losses.is_empty() or whole.verdict() is :loss {
     none
   } else {
@@ -140,6 +142,26 @@ pub fn delivery_at(known: Upstream, gauge: Gauge, hours: Window) -> Delivery {
   }
 
   Delivery { whole, hour_count: hourly.size, hidden_loss }
+}
+
+// Going a column at a time spares the prover a long search.
+proof fn hours_add_up(hourly: [Balance], known: Upstream, gauge: Gauge, hours: [Int]) {
+  require hourly.size == hours.size
+  require every at, each in hourly { adds_up(each, known, gauge, [hours[at]]) }
+  claim every whole: Balance {
+    if whole.is_sum_of(hourly) { adds_up(whole, known, gauge, hours) }
+  }
+
+  spec station = gauge.station
+  prove hourly.sum(each => each.inflow.liters)
+    == hours.sum(hour => total_above(known, :inflow, station, hour))
+  prove hourly.sum(each => each.inflow.tolerance)
+    == hours.sum(hour => total_above(known, :tolerance, station, hour))
+  prove hourly.sum(each => each.withdrawn)
+    == hours.sum(hour => total_above(known, :withdrawn, station, hour))
+  prove hourly.sum(each => each.measured.liters) == hours.sum(hour => logged_liters(gauge, hour))
+  prove hourly.sum(each => each.measured.tolerance)
+    == hours.sum(hour => logged_tolerance(gauge, hour))
 }
 
 // What should have reached a gauge in the hours that lack nothing but its own reading.
