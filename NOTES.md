@@ -18,6 +18,11 @@ None.
    the line under it says "LOSS", and that's never a false alarm.
 8. Each hour of a release is counted at most once at a gauge: in its row, as an hour with no reading
    of its own, or as still on its way.
+9. Every liter that a buyer ordered is counted exactly once: lost, arrived, unchecked or on its way.
+   None of those is negative.
+10. A buyer bears only flagged losses that their water rode through. No loss is shared out twice,
+    and buyers together never bear more than it.
+11. A buyer's figures don't depend on the radios, or on whose order was written first.
 
 ## Other rules
 - Gauges start with no map. Each passes its own description downstream, learns of one more station
@@ -48,6 +53,19 @@ None.
      no other water added and nothing taken off. This also follows "gets it after the run".
 - Lines 1 and 2 run from the first hour that they count to the last, and say how many they count if
   they skip some. Line 3 names the hours in which the water arrives.
+- An order is a withdrawal above the buyer's gauge, and a release that's earlier by the whole travel
+  time. It gets a statement in place of a release's report. Its pump takes the whole order whatever
+  was lost, so an order can make a river run dry.
+- Losses are shared by the hourly balances of every logbook, collected after the run. So a statement
+  can name a stretch or a loss that the final balances, which depend on the radios, don't.
+- An hour of an order bears its share of each loss that it rides, even if it ends up unchecked or on
+  its way. Each hour of each order is rounded down by itself, even if one buyer has several orders.
+- If the buyer's gauge has no reading, the order bears a share of the whole stretch spanning it, even
+  of a leak below the pump. If no gauge further down measures that water during the run, it's
+  unchecked.
+- An hour with nothing left of it still counts as an hour, so a statement's line can say "0 L".
+- Buyers are the same only if their names are spelled exactly alike. A buyer may have a gauge's name.
+  As in a gauge's name, line separators and marks that turn text around count as control characters.
 - Reports on 300 gauges below one dam needn't be faster than README.md says they are.
 - What's expected can be negative, if a withdrawal is fed by an undeclared gain.
 - Rivers join but don't fork: a gauge flows into at most one other.
