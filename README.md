@@ -60,6 +60,7 @@ may end with `hours 4-6`, `hours 4` or `hours 4-`, and otherwise applies at all 
 | `release Dam 60000` † | Extra water at a headwater, which is followed downstream. |
 | `withdraw Mill 8000` † | A declared withdrawal from the stretch above Mill. |
 | `leak Mill 9000` † | The same, but no gauge is told. |
+| `order Ann 500 from Dam to Mill hours 4-8` | Ann pumps this above Mill, and the headwater Dam lets it out earlier by the travel time, but not before hour 0. The hours are required, in any of the three forms. |
 | `meter-off Weir` † | The gauge takes no readings, but its radio works. |
 | `radio-off Mill` † | The gauge takes readings, but can't send or receive. |
 | `cut Mill Weir` † | These two gauges can't reach each other. |

@@ -1,9 +1,10 @@
 // Random rivers and faults, for the tests of several modules.
 import random
+import ./model { Model }
 import ./network { Faults, Outage }
 import ./river { River, Site }
 import ./simulation { Scenario, Simulation }
-import ./station { Inflow, Rate, Station, Window, all_hours }
+import ./station { GaugeId, Hour, Inflow, Rate, Station, Window, all_hours }
 
 pub const run_hours = 24
 
@@ -81,6 +82,44 @@ pub fn made_up_scenario(seed: Int) -> Scenario {
   river = made_up_river(edit rng)
   faults = made_up_faults(river.sites.size, edit rng)
   Scenario { river, faults, patience: u32(rng.below(4)), linger: u32(rng.below(4)) }
+}
+
+// An order as its buyer writes it, so the hours are those at the pump.
+pub data OrderLine { buyer: Text, dam: GaugeId, gauge: GaugeId, travel: Hour, pumped: Rate }
+
+// Some are larger than the river itself, and some buyers have several.
+pub fn made_up_orders(river: River, seed: Int) -> List<OrderLine> {
+  var rng = random.stream(seed, 2), orders = List<OrderLine>()
+  model = Model { river, gauges: [] }
+  for dam, site in river.sites {
+    if not site.station.inflows.is_empty() { continue }
+    for gauge in dam + 1..river.sites.size {
+      travel = model.travel(dam, gauge) else continue
+      for rate in made_up_rates(edit rng) {
+        hours = Window { first: max(rate.hours.first, travel), last: max(rate.hours.last, travel) }
+        pumped = Rate { liters: rate.liters * [1, 11, 301][rng.below(3)], hours }
+        orders.push(OrderLine { buyer: "B{rng.below(4)}", dam, gauge, travel, pumped })
+      }
+    }
+  }
+
+  rng.shuffle(edit orders)
+  orders
+}
+
+pub fn OrderLine.text(self) -> Text {
+  line_of("order {@buyer} {@pumped.liters} from G{@dam} to G{@gauge}", @pumped.hours)
+}
+
+// The release and the withdrawal that the order stands for.
+pub fn OrderLine.as_two_lines(self) -> Text {
+  Window { first, last } = @pumped.hours
+  leaving = Window {
+    first: first - @travel,
+    last: if last == all_hours.last { last } else { last - @travel },
+  }
+
+  line_of("release G{@dam} {@pumped.liters}", leaving) + lines_of("withdraw G{@gauge}", [@pumped])
 }
 
 // Writes a scenario as a river file.

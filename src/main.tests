@@ -1,6 +1,6 @@
 // These tests run the real main on a simulated machine.
 import server/scenarios { CommandResult, run_command }
-import ./made_up { file_of, made_up_scenario }
+import ./made_up { file_of, made_up_orders, made_up_scenario }
 import ./model_text
 
 // Runs a test's commands on a machine whose file `river` holds this text.
@@ -391,6 +391,38 @@ test "the most water on the longest way is counted exactly" with scenarios {
   })
 }
 
+test "an order acts as a release and a withdrawal, with no report of a release" (seed: u16)
+    with scenarios {
+  scenario = made_up_scenario(seed)
+  orders = made_up_orders(scenario.river, seed)
+  plain = file_of(scenario)
+  with_orders = plain + orders.map(order => order.text()).join("")
+  with_pairs = plain + orders.map(order => order.as_two_lines()).join("")
+  files: List<(Str, [u8])> = [
+    ("plain", plain.bytes),
+    ("ordered", with_orders.bytes),
+    ("by_hand", with_pairs.bytes),
+  ]
+
+  scenarios.run(main, autostart: false, files: files, () => {
+    ordered = run_command("ordered").stdout
+    by_hand = run_command("by_hand").stdout
+    for heading in ["now", "Final balances", "Messages"] {
+      expect sections(ordered, heading).size == 1
+      expect sections(ordered, heading) == sections(by_hand, heading)
+    }
+
+    reports = sections(ordered, "Release of")
+    expect reports.size == sections(run_command("plain").stdout, "Release of").size
+    expect reports.all(report => sections(by_hand, "Release of").has(report))
+  })
+}
+
+// The parts of the output that have this heading.
+fn sections(output: Str, heading: Str) -> List<Str> {
+  output.split_text("\n\n").filter(part => part.trim_start().starts_with(heading))
+}
+
 test "with no file it runs the demo, and a seed repeats a run" with scenarios {
   with_river(demo, () => {
     expect run_command("") == run_command("river --seed 1")
@@ -407,6 +439,36 @@ fn expect_refusal(text: Str, message: Str) {
 
 test "a mistake in the file is reported with its line" with scenarios {
   expect_refusal("hours 1\nleak Mill 5", "line 2: no earlier line has a gauge named Mill")
+}
+
+test "an order can't leave before hour 0" with scenarios {
+  river = """
+    hours 8
+    gauge Dam tolerance 0
+    gauge Mill tolerance 0 from Dam 1
+    gauge Farm tolerance 0 from Mill 2
+    flow Dam 1000
+    order Ann 500 from Dam to Farm hours 2-5
+    """
+
+  expect_refusal(
+    river,
+    "line 6: the water would leave Dam before hour 0: the earliest hour at Farm is 3",
+  )
+}
+
+test "an order can't go to another branch" with scenarios {
+  river = """
+    hours 8
+    gauge Dam tolerance 0
+    gauge Lake tolerance 0
+    gauge Mill tolerance 0 from Dam 1
+    gauge Farm tolerance 0 from Mill 2 from Lake 1
+    flow Dam 1000
+    order Ann 500 from Lake to Mill hours 4-5
+    """
+
+  expect_refusal(river, "line 7: Mill isn't below Lake")
 }
 
 test "what the whole file lacks is reported with no line" with scenarios {

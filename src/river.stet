@@ -14,8 +14,19 @@ pub data Site {
   meter_off: List<Window> = [],
 }
 
+// Water that a dam lets out for a buyer. It's already among the dam's flows and the withdrawals of
+// the buyer's gauge, so only the statements need this record.
+pub data Order {
+  buyer: Text,
+  liters: Size,  // in each hour
+  dam: GaugeId,
+  gauge: GaugeId,   // the pump is just above this one
+  travel: Hour,     // from the dam to that gauge
+  leaving: Window,  // the hours at the dam
+}
+
 // A gauge's id is its position in `sites`.
-pub data River { hours: u32, sites: List<Site> }
+pub data River { hours: u32, sites: List<Site>, orders: List<Order> = [] }
 
 // Each gauge has its position as its id, and flows into at most one gauge, by one `from`.
 pub spec fn River.never_forks(self) -> Bool {

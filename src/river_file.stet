@@ -1,6 +1,7 @@
 // Reads a river file, which describes a made-up river and its faults. README.md gives the format.
 import ./network { Percent }
-import ./river { River, Site }
+import ./river { Order, River, Site }
+import ./route { route_from }
 import ./simulation { Scenario }
 import ./station { GaugeId, Inflow, Rate, Station, Window, all_hours }
 
@@ -57,6 +58,9 @@ fn Parser.read_line(edit self, words: [Str]) {
     ["withdraw", name, liters, ..] => {
       @stretch(name).station.withdrawals.push(parse_rate(liters, words[3..]))
     }
+    ["order", buyer, liters, "from", dam, "to", gauge, "hours", _] => {
+      @add_order(buyer, dam, gauge, parse_rate(liters, words[7..]))
+    }
     ["leak", name, liters, ..] => @stretch(name).leaks.push(parse_rate(liters, words[3..]))
     ["meter-off", name, ..] => @site(name).meter_off.push(parse_window(words[2..]))
     ["radio-off", name, ..] => {
@@ -81,6 +85,7 @@ table form_of(keyword: Str) -> Str? {
   "drop" or "repeat"                           => "PERCENT%"
   "gauge"                                      => "NAME tolerance LITERS [from GAUGE HOURS]..."
   "flow" or "release" or "withdraw" or "leak"  => "GAUGE LITERS [hours FIRST-LAST]"
+  "order"                                      => "BUYER LITERS from GAUGE to GAUGE hours FIRST-LAST"
   "meter-off" or "radio-off"                   => "GAUGE [hours FIRST-LAST]"
   "cut"                                        => "GAUGE GAUGE [hours FIRST-LAST]"
   else                                         => none
@@ -97,9 +102,7 @@ fn Parser.add_gauge(edit self, name: Str, tolerance: Size, sources: [Str]) {
     fail Mistake { message: "there's already a gauge named {name}" }
   }
 
-  if name.char_list().any(char => char.is_unsafe_to_print()) {
-    fail Mistake { message: "a name can't contain a control character" }
-  }
+  check_name(name)
 
   var inflows = List<Inflow>()
   for source in sources.chunks(3) {
@@ -127,6 +130,31 @@ fn Parser.add_gauge(edit self, name: Str, tolerance: Size, sources: [Str]) {
   })
 }
 
+fn Parser.add_order(edit self, buyer: Str, from: Str, to: Str, pumped: Rate) {
+  check_name(buyer)
+  dam = @id(from)
+  gauge = @id(to)
+  if not @site(from).station.inflows.is_empty() {
+    fail Mistake { message: "an order has to be from a headwater, and {from} has gauges above it" }
+  }
+
+  route = route_from(@scenario.river, dam)
+  stop = route.first_where(each => each.gauge == gauge)
+    else fail Mistake { message: "{to} isn't below {from}" }
+
+  travel = stop.travel
+  leaving = Window { first: pumped.hours.first - travel, last: pumped.hours.last - travel }
+  if leaving.first < 0 {
+    earliest = "the earliest hour at {to} is {travel}"
+    fail Mistake { message: "the water would leave {from} before hour 0: {earliest}" }
+  }
+
+  liters = pumped.liters
+  @site(from).flows.push(Rate { liters, hours: leaving })
+  @site(to).station.withdrawals.push(pumped)
+  @scenario.river.orders.push(Order { buyer, liters, dam, gauge, travel, leaving })
+}
+
 fn Parser.id(self, name: Str) -> GaugeId {
   @ids.get(name) else fail Mistake { message: "no earlier line has a gauge named {name}" }
 }
@@ -147,6 +175,12 @@ fn Parser.stretch(self, name: Str) -> edit Site fails Mistake {
   }
 
   @site(name)
+}
+
+fn check_name(name: Str) {
+  if name.char_list().any(char => char.is_unsafe_to_print()) {
+    fail Mistake { message: "a name can't contain a control character" }
+  }
 }
 
 fn parse_rate(liters: Str, window: [Str]) -> Rate {

@@ -130,8 +130,34 @@ test "other mistakes are explained" {
   expect parse("hours 1\ngauge A tolerance 1") fails BadFile { line: none, .. }
 }
 
+test "an order leaves earlier by the whole travel time" {
+  lines = "gauge C tolerance 1 from B 2\norder Ann 7 from A to C hours 3-9"
+  expect parse(two_gauges + lines).river.orders
+    == [Order { buyer: "Ann", liters: 7, dam: 0, gauge: 2, travel: 3, leaving: window(0, 6) }]
+}
+
+test "a buyer's name is any word without control characters" {
+  buyer = each("A", "from", "hours", "7", "Zoë")
+  expect refusal("order {buyer} 1 from A to B hours 1") == "accepted"
+  expect refusal("order {buyer}\u{1b} 1 from A to B hours 1")
+    == "a name can't contain a control character"
+}
+
+test "an order's mistakes are explained" {
+  form = "expected `order BUYER LITERS from GAUGE to GAUGE hours FIRST-LAST`"
+  expect refusal("order Ann 1 from A to B") == form
+  expect refusal("order Ann 1 from A to B hours") == form
+  expect refusal("order Ann 1 from A to B hours 1 2") == form
+  expect refusal("order Ann 1 from B to A hours 1")
+    == "an order has to be from a headwater, and B has gauges above it"
+  expect refusal("order Ann 1 from A to A hours 1") == "A isn't below A"
+  expect refusal("order Ann 1 from A to C hours 1") == "no earlier line has a gauge named C"
+  expect refusal("order Ann 1 from A to B hours 0-")
+    == "the water would leave A before hour 0: the earliest hour at B is 1"
+}
+
 test "a damaged file is read or refused, without a panic" (position: u16, new_byte: u8?) {
-  var bytes = copy every_kind_of_line.bytes
+  var bytes = concat([every_kind_of_line, "\norder Ann 5 from Dam to Mill hours 2-4"])
   index = Int(position) % bytes.size
   if new_byte is some(byte) { bytes[index] = byte } else { bytes.truncate(index) }
   _ = parse(bytes.utf8_lossy()) catch _ { return }
