@@ -8,6 +8,7 @@ import ./journal { Journal }
 import ./releases
 import ./river_file
 import ./simulation { Scenario, Simulation }
+import ./statements
 import ./summary
 
 const demo: Str = embed "../rivers/demo.river"
@@ -16,7 +17,7 @@ const demo: Str = embed "../rivers/demo.river"
 data Options {
   file: cli.File?,  // a river file, or the built-in demo if there's none
   seed: Int = 1,    // chooses the meters' errors and the network's luck
-  summary: Bool,    // print only the final balances and the releases
+  summary: Bool,    // print only the final balances, the releases and the statements
 }
 
 Options is cli.Cli { file as "FILE", seed as "--seed N" }
@@ -56,6 +57,7 @@ fn run(options: Options) {
     if not options.summary { print("\n") }
     print(summary.final_balances(scenario.river, simulation.gauges))
     print(releases.report(scenario.river, simulation.gauges))
+    print(statements.report(scenario.river, simulation.gauges))
     print("\n" + summary.traffic(simulation.network.traffic))
   }) catch e {
     fail Failure.write_failed("the output is incomplete: {e.text()}")

@@ -11,7 +11,7 @@ import ./route { route_from }
 import ./station { Hour, Window }
 import ./upstream { Upstream }
 import ./wording {
-  discrepancy_text, hours_text, range_text, summary_row, verdict_word, with_commas,
+  counted_line, discrepancy_text, hours_text, range_text, summary_row, verdict_word, with_commas,
 }
 
 pub fn report(river: River, gauges: [Gauge]) -> Text {
@@ -99,12 +99,6 @@ fn measured_lines(name: Str, hours: Window, delivery: Delivery) -> Text {
   }
 
   text
-}
-
-// A line whose figures come from `count` of these hours. It says so if that isn't all of them.
-fn counted_line(hours: Window, count: Size, verdict: Str, details: Str) -> Text {
-  note = if count <= hours.last - hours.first { " (in {count} of these hours)" } else { "" }
-  summary_row(hours_text(hours), verdict, details + note)
 }
 
 fn span(hours: [Hour]) -> Window {

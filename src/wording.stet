@@ -27,6 +27,12 @@ pub fn summary_row(hours: Str, verdict: Str, details: Str) -> Text {
   "  {hours.pad_end(15)} {verdict.pad_end(8)}  {details}\n"
 }
 
+// A line whose figures come from `count` of these hours. It says so if that isn't all of them.
+pub fn counted_line(hours: Window, count: Size, verdict: Str, details: Str) -> Text {
+  note = if count <= hours.last - hours.first { " (in {count} of these hours)" } else { "" }
+  summary_row(hours_text(hours), verdict, details + note)
+}
+
 pub table verdict_word(verdict: Verdict) -> Str {
   :balanced => "balanced"
   :loss     => "LOSS"

@@ -1,0 +1,44 @@
+// The buyer's view: what became of each order.
+//
+// Statements are made after the run, from the gauges' own logbooks. They mustn't use the ledgers,
+// which depend on the radios.
+import ./delivery { without_readings_on }
+import ./gauge { Gauge }
+import ./outcome { Outcome, outcome_of }
+import ./river { River }
+import ./sharing { Shipment, ship }
+import ./subtotal { Subtotal }
+import ./trip { trip_of }
+import ./wording { counted_line, hours_text, with_commas }
+
+pub fn report(river: River, gauges: [Gauge]) -> Text {
+  trips = river.orders.filter_map(order => trip_of(river, order))
+  if trips.is_empty() { return "" }
+
+  every_logbook = without_readings_on([], gauges)
+  var text = ""
+  for shipment in ship(every_logbook, gauges.map(gauge => gauge.station), trips) {
+    text += statement(river, shipment, outcome_of(shipment, river.hours))
+  }
+
+  text
+}
+
+fn statement(river: River, shipment: Shipment, outcome: Outcome) -> Text {
+  order = shipment.trip.order
+  var text = "\nOrder of {with_commas(order.liters)} L an hour for {order.buyer}, "
+  text += "from {river.sites[order.dam].name} to {river.sites[order.gauge].name}, "
+  text += "leaving in {hours_text(shipment.trip.leaving)}\n"
+
+  Outcome { arrived, unchecked, on_its_way } = outcome
+  text += line(arrived, "arrived", "{with_commas(arrived.liters)} L")
+  text += line(unchecked, "unknown", "{with_commas(unchecked.liters)} L is unchecked")
+  text += line(on_its_way, "unknown", "{with_commas(on_its_way.liters)} L is still on its way")
+  text
+}
+
+// A line only appears if it has an hour.
+fn line(subtotal: Subtotal, verdict: Str, details: Str) -> Text {
+  hours = subtotal.hours else return ""
+  counted_line(hours, subtotal.hour_count, verdict, details)
+}

@@ -1,0 +1,16 @@
+// The liters and the hours of one line of a statement.
+import ./balance { Liters }
+import ./station { Hour, Window }
+
+pub data Subtotal {
+  liters: Liters = 0,
+  hours: Window? = none,  // from the first that's counted to the last
+  hour_count: Size = 0,
+}
+
+// Hours have to be added in order.
+pub fn Subtotal.add(edit self, hour: Hour, liters: Liters) {
+  @liters += liters
+  @hours = Window { first: @hours?.first else hour, last: hour }
+  @hour_count += 1
+}
