@@ -9,7 +9,7 @@ import ./river { River }
 import ./sharing { Shipment, ship }
 import ./subtotal { Subtotal }
 import ./trip { trip_of }
-import ./wording { counted_line, hours_text, with_commas }
+import ./wording { counted_line, hours_text, stretch_text, verdict_word, with_commas }
 
 pub fn report(river: River, gauges: [Gauge]) -> Text {
   trips = river.orders.filter_map(order => trip_of(river, order))
@@ -29,6 +29,12 @@ fn statement(river: River, shipment: Shipment, outcome: Outcome) -> Text {
   var text = "\nOrder of {with_commas(order.liters)} L an hour for {order.buyer}, "
   text += "from {river.sites[order.dam].name} to {river.sites[order.gauge].name}, "
   text += "leaving in {hours_text(shipment.trip.leaving)}\n"
+
+  for loss in shipment.losses {
+    share = "{with_commas(loss.borne.liters)} of {with_commas(loss.missing)} L"
+    details = "{stretch_text(river, loss.stretch, loss.bottom)}: {order.buyer} bears {share}"
+    text += line(loss.borne, verdict_word(:loss), details)
+  }
 
   Outcome { arrived, unchecked, on_its_way } = outcome
   text += line(arrived, "arrived", "{with_commas(arrived.liters)} L")

@@ -49,3 +49,53 @@ test "a line appears if it has an hour, even with no liters" {
     "hour 4          unknown   0 L is unchecked",
   ]
 }
+
+test "an order shrinks by each share, and a gain gives nothing back" {
+  lines = """
+    order Ann 500 from Dam to Farm hours 3-4
+    leak Mill 301 hours 1-2
+    leak Farm 600 hours 3
+    flow Farm 301 hours 4
+    """
+
+  expect rows_with(lines) == [
+    "hours 1-2       LOSS      Dam > Mill: Ann bears 200 of 602 L",
+    "hour 3          LOSS      Mill > Farm: Ann bears 200 of 600 L",
+    "hours 3-4       arrived   600 L",
+  ]
+}
+
+test "a loss below the pump is borne only when the buyer's gauge has no reading" {
+  lines = "order Ann 500 from Dam to Mill hours 1-2\nleak Farm 300\nmeter-off Mill hours 2"
+  expect rows_with(lines) == [
+    "hour 4          LOSS      Dam > Farm, spanning Mill: Ann bears 100 of 300 L",
+    "hours 1-2       arrived   900 L",
+  ]
+}
+
+test "orders that exceed the inflow bear no more than the loss" {
+  lines = """
+    gauge Ford tolerance 0 from Farm 0
+    flow Ford 1200
+    order Ann 900 from Dam to Ford hours 3
+    order Bo 300 from Dam to Ford hours 3
+    withdraw Mill 2000 hours 1
+    leak Farm 200 hours 3
+    """
+
+  expect rows_with(lines) == [
+    "hour 3          LOSS      Mill > Farm: Ann bears 150 of 200 L",
+    "hour 3          arrived   750 L",
+    "hour 3          LOSS      Mill > Farm: Bo bears 50 of 200 L",
+    "hour 3          arrived   250 L",
+  ]
+}
+
+test "a share is exact, even if its product is beyond 128 bits" {
+  most = 1 << 56
+  lines = "flow Dam {most}\nleak Mill {most}\n".repeat(40_000)
+  expect rows_with(lines + "leak Mill 1000\norder Ann {most} from Dam to Mill hours 1") == [
+    "hour 1          LOSS      Dam > Mill: Ann bears 72,055,792,643,111,858 of 2,882,303,761,517,117,441,000 L",
+    "hour 1          arrived   1,801,394,816,078 L",
+  ]
+}

@@ -1,6 +1,6 @@
 // How volumes, verdicts and stretches are written for the user.
 import ./balance { Liters, Verdict, Volume }
-import ./finding { Finding }
+import ./finding { Finding, Stretch }
 import ./river { River }
 import ./station { GaugeId, Window }
 
@@ -43,14 +43,16 @@ pub table verdict_word(verdict: Verdict) -> Str {
 pub fn subject(river: River, gauge: GaugeId, finding: Finding) -> Text {
   name = river.sites[gauge].name
   match finding {
-    :balance(stretch, _) => {
-      ends = ends_text(river, stretch.sources, gauge)
-      if stretch.bridged.is_empty() { return ends }
-      "{ends}, spanning {names(river, stretch.bridged, " and ")}"
-    }
+    :balance(stretch, _) => stretch_text(river, stretch, gauge)
     :no_reading => "{name} has no reading of its own"
     :untraced(neighbors) => "{name} has no reading from {names(river, neighbors, " or ")}"
   }
+}
+
+pub fn stretch_text(river: River, stretch: Stretch, bottom: GaugeId) -> Text {
+  ends = ends_text(river, stretch.sources, bottom)
+  if stretch.bridged.is_empty() { return ends }
+  "{ends}, spanning {names(river, stretch.bridged, " and ")}"
 }
 
 // Names a stretch by the gauges at its top and its bottom.
