@@ -3,13 +3,13 @@
 Simulated river gauges pass their readings downstream over a bad radio network. Each one balances
 the stretch above it, hour by hour: what came in, shifted by its travel time, less the declared
 withdrawals, against what it measured. It bridges over silent gauges, and revises a balance when a
-late reading arrives. The command prints those balances, and how much should reach each gauge below
-a release.
+late reading arrives. The command prints those balances, how much should reach each gauge below a
+release, and what became of each buyer's order.
 
     stet build                                # writes tmp/main
     tmp/main                                  # runs the built-in demo
     tmp/main rivers/demo.river --seed 7       # other meter errors, other lost messages
-    tmp/main rivers/demo.river --summary      # only the final balances and the releases
+    tmp/main rivers/demo.river --summary      # only the final balances, releases and statements
 
 It exits with 1 for a mistake in the river, 2 for a bad option or a file that can't be read, and 3
 if output was lost. A loss doesn't change the exit code.
@@ -45,6 +45,29 @@ another river:
 
 Water that leaves the dam after the run isn't reported. A release's heading stops at the run's last
 hour, and one that only begins later isn't listed.
+
+Each order then gets a statement, in the order of the file, and each buyer a sum of theirs:
+
+    Order of 500 L an hour for Ann, from Dam to Farm, leaving in hours 1-5
+      hours 3-4       LOSS      Dam > Mill: Ann bears 200 of 600 L
+      hours 4-6       arrived   1,300 L
+      hour 7          unknown   500 L is unchecked
+      hour 8          unknown   500 L is still on its way
+
+    Buyers
+      Ann: 2,500 L ordered, 200 lost, 1,300 arrived, 500 unchecked, 500 on its way
+
+The pump takes the whole order, and losses are settled on paper. They go by the hourly balances of
+every logbook, collected after the run, which bridge only the gauges that have no reading.
+
+- Each hour of an order rides every stretch from its dam through the one that holds its pump. If the
+  buyer's gauge has no reading, that's the whole stretch spanning it.
+- In a balance that's a loss, it bears *missing × what's left of it ÷ inflow*, rounded down, and
+  shrinks by that much. If what's left of all the orders there exceeds the inflow, that sum is the
+  divisor. The river bears the rest, and a gain gives nothing back.
+- What's left is "on its way" if it reaches the buyer's gauge after the run. Otherwise it's
+  "unchecked" if any part of its ride has no balance, and otherwise it has "arrived".
+- A "LOSS" line gives the hours of its balances, and the other lines those at the buyer's gauge.
 
 ## River files
 [rivers/demo.river](rivers/demo.river) is one to start from. Numbers are whole, volumes are liters

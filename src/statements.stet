@@ -2,6 +2,7 @@
 //
 // Statements are made after the run, from the gauges' own logbooks. They mustn't use the ledgers,
 // which depend on the radios.
+import ./buyers { Totals }
 import ./delivery { without_readings_on }
 import ./gauge { Gauge }
 import ./outcome { Outcome, outcome_of }
@@ -16,11 +17,15 @@ pub fn report(river: River, gauges: [Gauge]) -> Text {
   if trips.is_empty() { return "" }
 
   every_logbook = without_readings_on([], gauges)
-  var text = ""
+  var text = "", buyers = Map<Text, Totals>()
   for shipment in ship(every_logbook, gauges.map(gauge => gauge.station), trips) {
-    text += statement(river, shipment, outcome_of(shipment, river.hours))
+    outcome = outcome_of(shipment, river.hours)
+    text += statement(river, shipment, outcome)
+    buyers.get_or_insert(shipment.trip.order.buyer, Totals {}).add(shipment, outcome)
   }
 
+  text += "\nBuyers\n"
+  for buyer, totals in buyers { text += buyer_line(buyer, totals) }
   text
 }
 
@@ -47,4 +52,10 @@ fn statement(river: River, shipment: Shipment, outcome: Outcome) -> Text {
 fn line(subtotal: Subtotal, verdict: Str, details: Str) -> Text {
   hours = subtotal.hours else return ""
   counted_line(hours, subtotal.hour_count, verdict, details)
+}
+
+fn buyer_line(buyer: Str, totals: Totals) -> Text {
+  "  {buyer}: {with_commas(totals.ordered)} L ordered, {with_commas(totals.lost)} lost, "
+    + "{with_commas(totals.arrived)} arrived, {with_commas(totals.unchecked)} unchecked, "
+    + "{with_commas(totals.on_its_way)} on its way\n"
 }
