@@ -1,9 +1,48 @@
-import ./made_up { finished }
+import random
+import ./made_up { OrderLine, file_of, finished, made_up_orders, made_up_scenario }
+import ./model { Model }
+import ./model_orders
 import ./river_file
+import ./simulation { Scenario }
 
 fn report_on(file: Str, seed: Int = 1) -> Text {
   scenario = river_file.parse(file)
   report(scenario.river, finished(scenario, seed).gauges)
+}
+
+fn report_with(scenario: Scenario, orders: [OrderLine], seed: Int) -> Text {
+  report_on(file_of(scenario) + orders.map(order => order.text()).join(""), seed)
+}
+
+test "the statements are the model's" (seed: Int) {
+  scenario = made_up_scenario(seed)
+  orders = made_up_orders(scenario.river, seed)
+  by_hand = river_file.parse(file_of(scenario) + orders.map(order => order.as_two_lines()).join(""))
+  run = finished(by_hand, seed)
+  expect report_with(scenario, orders, seed)
+    == model_orders.statements(Model { river: by_hand.river, gauges: run.gauges }, orders)
+}
+
+test "no statement depends on the radios" (seed: Int) {
+  scenario = made_up_scenario(seed)
+  orders = made_up_orders(scenario.river, seed)
+  var other = Scenario { river: scenario.river }
+  other.faults.drop = each(0, 100)
+  expect report_with(scenario, orders, seed) == report_with(other, orders, seed)
+}
+
+test "no figure depends on whose order was written first" (seed: Int) {
+  scenario = made_up_scenario(seed)
+  var orders = made_up_orders(scenario.river, seed), rng = random.new(seed)
+  before = report_with(scenario, orders, seed)
+  rng.shuffle(edit orders)
+  expect in_any_order(report_with(scenario, orders, seed)) == in_any_order(before)
+}
+
+// Each whole statement, and each buyer's line.
+fn in_any_order(text: Str) -> List<Str> {
+  (statements, buyers) = text.cut_text("\nBuyers\n")
+  (statements.split_text("\nOrder").list() + (buyers else "").lines()).sorted()
 }
 
 // The meters are exact, so every figure can be worked out by hand.

@@ -1,0 +1,173 @@
+// A slow model of the statements, written from the ticket. It lists each hour's whole ride first,
+// and then settles the balances by the clock, where the program goes gauge by gauge.
+import ./made_up { OrderLine }
+import ./model { Model }
+import ./station { GaugeId, Hour }
+
+// The bottom of a stretch, in one hour.
+data Place { gauge: GaugeId, hour: Hour }
+data Charge { place: Place, share: Int, missing: Int }
+
+data OrderHour {
+  order: Size,
+  arrival: Hour,
+  left: Int,
+  ride: List<Place> = [],
+  is_ride_whole: Bool = false,
+  charges: List<Charge> = [],
+}
+
+data Sums { inflow: Int, missing: Int, tolerance: Int }
+
+fn sums_at(model: Model, place: Place) -> Sums? {
+  measured = try model.gauges[place.gauge].logbook.entries[place.hour]
+  tally = try model.tally(place.gauge, place.hour, (id, hour) => model.is_meter_off(id, hour))
+  Sums {
+    inflow: Int(tally.inflow),
+    missing: Int(tally.inflow - tally.withdrawn - measured.liters),
+    tolerance: Int(tally.tolerance + measured.tolerance),
+  }
+}
+
+fn hours_of(model: Model, orders: [OrderLine]) -> List<OrderHour> {
+  var hours = List<OrderHour>()
+  for index, order in orders {
+    for leaves in 0..Int(model.river.hours) {
+      arrival = leaves + order.travel
+      if not order.pumped.hours.has(arrival) { continue }
+
+      var water = OrderHour { order: index, arrival, left: order.pumped.liters }
+      for gauge in order.dam + 1..model.river.sites.size {
+        travel = model.travel(order.dam, gauge) else continue
+        hour = leaves + travel
+        if hour >= model.river.hours or model.is_meter_off(gauge, hour) { continue }
+        water.ride.push(Place { gauge, hour })
+        water.is_ride_whole = model.travel(order.gauge, gauge) is not none
+        if water.is_ride_whole { break }
+      }
+
+      hours.push(water)
+    }
+  }
+
+  hours
+}
+
+fn settle(model: Model, place: Place, edit hours: List<OrderHour>) {
+  Sums { inflow, missing, tolerance } = sums_at(model, place) else return
+  if missing <= tolerance { return }
+
+  riding = hours.sum(water => if water.ride.has(place) { water.left } else { 0 })
+  var shared_out = 0
+  for edit water in hours {
+    if not water.ride.has(place) { continue }
+    share = missing * water.left / (if riding > inflow { riding } else { inflow })
+    water.left -= share
+    water.charges.push(Charge { place, share, missing })
+    shared_out += share
+    expect water.left >= 0
+  }
+
+  expect shared_out <= missing
+}
+
+pub fn statements(model: Model, orders: [OrderLine]) -> Text {
+  var hours = hours_of(model, orders)
+  for hour in 0..Int(model.river.hours) {
+    for gauge in 0..model.river.sites.size { settle(model, Place { gauge, hour }, edit hours) }
+  }
+
+  var text = "", buyers = List<Text>()
+  for index, order in orders {
+    own = hours.filter(water => water.order == index)
+    if own.is_empty() { continue }
+    buyers.push_unique(order.buyer)
+    text += statement(model, order, own)
+  }
+
+  if not buyers.is_empty() { text += "\nBuyers\n" }
+  for buyer in buyers {
+    own = hours.filter(water => orders[water.order].buyer == buyer)
+    ordered = own.sum(water => orders[water.order].pumped.liters)
+    lost = own.flat_map(water => water.charges).sum(charge => charge.share)
+    text += "  {buyer}: {ordered.with_commas()} L ordered, {lost.with_commas()} lost"
+    for fate in Fate.all {
+      liters = own.filter(water => fate_of(model, water) == fate).sum(water => water.left)
+      text += ", {liters.with_commas()} {fate.column}"
+    }
+
+    text += "\n"
+  }
+
+  text
+}
+
+table Fate  | column: Str  | verdict: Str | ending: Str {
+  arrived   | "arrived"    | "arrived"    | "L"
+  unchecked | "unchecked"  | "unknown"    | "L is unchecked"
+  late      | "on its way" | "unknown"    | "L is still on its way"
+}
+
+fn fate_of(model: Model, water: OrderHour) -> Fate {
+  if water.arrival >= model.river.hours { return :late }
+  is_checked = water.is_ride_whole and water.ride.all(place => sums_at(model, place) is not none)
+  if is_checked { :arrived } else { :unchecked }
+}
+
+fn statement(model: Model, order: OrderLine, hours: [OrderHour]) -> Text {
+  var text = "\nOrder of {order.pumped.liters.with_commas()} L an hour for {order.buyer}, "
+  text += "from G{order.dam} to G{order.gauge}, "
+  text += "leaving in {period(hours.map(water => water.arrival - order.travel))}\n"
+
+  charges =
+    hours.flat_map(water => water.charges).sorted_by(each => (each.place.gauge, each.place.hour))
+  for name in Set.of(charges.map(charge => stretch_name(model, charge.place))) {
+    own = charges.filter(charge => stretch_name(model, charge.place) == name)
+    share = own.sum(charge => charge.share).with_commas()
+    missing = own.sum(charge => charge.missing).with_commas()
+    details = "{name}: {order.buyer} bears {share} of {missing} L"
+    text += row(own.map(charge => charge.place.hour), "LOSS", details)
+  }
+
+  for fate in Fate.all {
+    own = hours.filter(water => fate_of(model, water) == fate)
+    if own.is_empty() { continue }
+    liters = own.sum(water => water.left).with_commas()
+    text += row(own.map(water => water.arrival), fate.verdict, "{liters} {fate.ending}")
+  }
+
+  text
+}
+
+fn stretch_name(model: Model, bottom: Place) -> Text {
+  above = places_above(model, bottom)
+  sources = above.filter(place => not model.is_meter_off(place.gauge, place.hour))
+  silent = above.filter(place => not sources.has(place))
+  var name = sources.map(place => "G{place.gauge}").join(" + ") + " > G{bottom.gauge}"
+  for at, place in silent {
+    name += (if at == 0 { ", spanning" } else { " and" }) + " G{place.gauge}"
+  }
+
+  name
+}
+
+fn places_above(model: Model, place: Place) -> List<Place> {
+  var places = List<Place>()
+  for inflow in model.river.sites[place.gauge].station.inflows {
+    above = Place { gauge: inflow.from, hour: place.hour - inflow.travel }
+    if model.is_meter_off(above.gauge, above.hour) { places += places_above(model, above) }
+    places.push(above)
+  }
+
+  places
+}
+
+fn period(hours: [Hour]) -> Text {
+  if hours.size == 1 { "hour {hours[0]}" } else { "hours {hours[0]}-{hours[hours.size - 1]}" }
+}
+
+fn row(hours: [Hour], verdict: Str, details: Str) -> Text {
+  skips = hours[1..].any(hour => not hours.has(hour - 1))
+  note = if skips { " (in {hours.size} of these hours)" } else { "" }
+  "  " + period(hours).pad_end(15) + " " + verdict.pad_end(10) + details + note + "\n"
+}
