@@ -1,0 +1,169 @@
+// Proves that the rules for sharing losses can't wrong a buyer.
+import ./sharing_rules {
+  aboard, all_aboard, figure, flagged_loss, left_above, portion, rides, share_at, travel_to,
+}
+import ./station { Station }
+import ./stretch_rules { Column, heard, total_with }
+import ./trip { Trip }
+import ./upstream { Upstream }
+
+// Site.read_meter claims this of each reading.
+pub spec fn has_no_negative_reading(known: Upstream) -> Bool {
+  every gauge: Size, hour: Int {
+    if heard(known, gauge, hour) is some(reading) { reading.liters >= 0 }
+  }
+}
+
+pub proof fn only_flagged_losses_on_the_ride_are_borne(
+  known: Upstream,
+  trips: [Trip],
+  trip: Trip,
+  gauge: Size,
+  hour: Int,
+) {
+  claim if share_at(known, trips, trip, gauge, hour) != 0 {
+    flagged_loss(known, gauge, hour) != 0
+      and rides(known, trip, hour - travel_to(trip, gauge), gauge)
+  }
+}
+
+pub proof fn buyers_never_bear_more_than_a_loss(
+  known: Upstream,
+  trips: [Trip],
+  gauge: Size,
+  hour: Int,
+) {
+  require has_no_negative_reading(known)
+
+  spec missing = flagged_loss(known, gauge, hour)
+  claim trips.sum(trip => share_at(known, trips, trip, gauge, hour)) <= missing
+
+  a_loss_is_within_its_inflow(known, gauge, hour)
+  prove every trip in trips { aboard(known, trips, trip, gauge, hour) >= 0 } by {
+    an_order_only_shrinks_to_zero(known, trips, trip, hour - travel_to(trip, gauge), gauge)
+  }
+
+  spec whole = max(figure(known, :inflow, gauge, hour), all_aboard(known, trips, gauge, hour))
+  if whole > 0 {
+    portions_add_up(trips, trip => aboard(known, trips, trip, gauge, hour), missing, whole)
+  }
+}
+
+pub proof fn an_order_only_shrinks_to_zero(
+  known: Upstream,
+  trips: [Trip],
+  trip: Trip,
+  leaves: Int,
+  gauge: Size,
+) {
+  require has_no_negative_reading(known)
+  decreases gauge
+
+  claim 0 <= left_above(known, trips, trip, leaves, gauge) <= trip.order.liters
+
+  if gauge > 0 {
+    spec above = gauge - 1
+    spec hour = leaves + travel_to(trip, above)
+    an_order_only_shrinks_to_zero(known, trips, trip, leaves, above)
+    a_loss_is_within_its_inflow(known, above, hour)
+    spec whole = max(figure(known, :inflow, above, hour), all_aboard(known, trips, above, hour))
+    a_portion_is_within_its_part(
+      flagged_loss(known, above, hour),
+      aboard(known, trips, trip, above, hour),
+      whole,
+    )
+  }
+}
+
+pub proof fn it_does_not_matter_who_ordered_first(
+  known: Upstream,
+  trips: [Trip],
+  shuffled: [Trip],
+  gauge: Size,
+) {
+  require is_permutation(trips, shuffled)
+  decreases gauge
+
+  claim every trip: Trip, leaves: Int {
+    left_above(known, trips, trip, leaves, gauge)
+      == left_above(known, shuffled, trip, leaves, gauge)
+  }
+
+  claim every trip: Trip, hour: Int {
+    share_at(known, trips, trip, gauge, hour) == share_at(known, shuffled, trip, gauge, hour)
+  }
+
+  if gauge > 0 {
+    it_does_not_matter_who_ordered_first(known, trips, shuffled, gauge - 1)
+  }
+
+  prove every trip: Trip, leaves: Int {
+    left_above(known, trips, trip, leaves, gauge)
+      == left_above(known, shuffled, trip, leaves, gauge)
+  }
+
+  prove every hour: Int {
+    all_aboard(known, trips, gauge, hour) == all_aboard(known, shuffled, gauge, hour)
+  } by {
+    permutation_sum(trips, shuffled, trip => aboard(known, trips, trip, gauge, hour))
+    sum_same(
+      shuffled,
+      trip => aboard(known, trips, trip, gauge, hour),
+      trip => aboard(known, shuffled, trip, gauge, hour),
+    )
+  }
+}
+
+proof fn a_loss_is_within_its_inflow(known: Upstream, gauge: Size, hour: Int) {
+  require has_no_negative_reading(known)
+
+  claim 0 <= flagged_loss(known, gauge, hour) <= figure(known, :inflow, gauge, hour)
+
+  if known.stations.get(gauge) is some(station) {
+    no_column_is_negative(known, :inflow, station, hour, station.inflows.size)
+    no_column_is_negative(known, :tolerance, station, hour, station.inflows.size)
+    no_column_is_negative(known, :withdrawn, station, hour, station.inflows.size)
+  }
+}
+
+proof fn no_column_is_negative(
+  known: Upstream,
+  column: Column,
+  station: Station,
+  hour: Int,
+  count: Int,
+) {
+  require has_no_negative_reading(known) and 0 <= count <= station.inflows.size
+  decreases (station.id, count)
+
+  claim total_with(known, column, station, hour, count) >= 0
+
+  if count > 0 {
+    no_column_is_negative(known, column, station, hour, count - 1)
+    last = station.inflows[count - 1]
+    if known.stations.get(last.from) is some(silent) {
+      no_column_is_negative(known, column, silent, hour - last.travel, silent.inflows.size)
+    }
+  }
+}
+
+proof fn a_portion_is_within_its_part(missing: Int, part: Int, whole: Int) {
+  require 0 <= missing <= whole and part >= 0
+
+  claim 0 <= portion(missing, part, whole) <= part
+}
+
+proof fn portions_add_up(trips: [Trip], part: fn(Trip) -> Int, missing: Int, whole: Int) {
+  require missing >= 0 and whole > 0 and trips.sum(part) <= whole
+
+  claim trips.sum(trip => portion(missing, part(trip), whole)) <= missing
+
+  sum_scaled(
+    trips,
+    whole,
+    trip => portion(missing, part(trip), whole),
+    trip => whole * portion(missing, part(trip), whole),
+  )
+  sum_scaled(trips, missing, part, trip => missing * part(trip))
+  sum_le(trips, trip => whole * portion(missing, part(trip), whole), trip => missing * part(trip))
+}
