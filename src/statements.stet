@@ -18,7 +18,7 @@ pub fn report(river: River, gauges: [Gauge]) -> Text {
 
   every_logbook = without_readings_on([], gauges)
   var text = "", buyers = Map<Text, Totals>()
-  for shipment in ship(every_logbook, gauges.map(gauge => gauge.station), trips) {
+  for shipment in ship(every_logbook, trips) {
     outcome = outcome_of(shipment, river.hours)
     text += statement(river, shipment, outcome)
     buyers.get_or_insert(shipment.trip.order.buyer, Totals {}).add(shipment, outcome)
