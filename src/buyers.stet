@@ -3,16 +3,23 @@ import ./balance { Liters }
 import ./outcome { Outcome }
 import ./sharing { Shipment }
 
-pub data Totals {
-  ordered: Liters = 0,
-  lost: Liters = 0,
-  arrived: Liters = 0,
-  unchecked: Liters = 0,
-  on_its_way: Liters = 0,
+pub type Totals {
+  pub readonly ordered: Liters = 0,
+  pub readonly lost: Liters = 0,
+  pub readonly arrived: Liters = 0,
+  pub readonly unchecked: Liters = 0,
+  pub readonly on_its_way: Liters = 0,
 }
+  // Every liter that was ordered is counted exactly once.
+  claim @ordered == @lost + @arrived + @unchecked + @on_its_way
+
+pub fn Totals.new() -> Totals { Totals {} }
 
 pub fn Totals.add(edit self, shipment: Shipment, outcome: Outcome) {
-  @ordered += i128(shipment.trip.order.liters) * shipment.trip.hour_count()
+  proved require shipment.is_whole()
+    and outcome.total() == shipment.parcels.sum(parcel => parcel.left)
+
+  @ordered += i128(shipment.trip.order.liters) * shipment.parcels.size
   @lost += shipment.losses.sum(loss => loss.borne.liters)
   @arrived += outcome.arrived.liters
   @unchecked += outcome.unchecked.liters

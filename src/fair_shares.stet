@@ -1,4 +1,6 @@
 // Proves that the rules for sharing losses can't wrong a buyer.
+import ./outcome { outcome_of }
+import ./sharing { Shipment }
 import ./sharing_rules {
   aboard, all_aboard, figure, flagged_loss, left_above, portion, rides, share_at, travel_to,
 }
@@ -40,7 +42,7 @@ pub proof fn buyers_never_bear_more_than_a_loss(
 
   a_loss_is_within_its_inflow(known, gauge, hour)
   prove every trip in trips { aboard(known, trips, trip, gauge, hour) >= 0 } by {
-    an_order_only_shrinks_to_zero(known, trips, trip, hour - travel_to(trip, gauge), gauge)
+    what_is_left_is_within_the_order(known, trips, trip, hour - travel_to(trip, gauge), gauge)
   }
 
   spec whole = max(figure(known, :inflow, gauge, hour), all_aboard(known, trips, gauge, hour))
@@ -49,7 +51,7 @@ pub proof fn buyers_never_bear_more_than_a_loss(
   }
 }
 
-pub proof fn an_order_only_shrinks_to_zero(
+pub proof fn what_is_left_is_within_the_order(
   known: Upstream,
   trips: [Trip],
   trip: Trip,
@@ -64,13 +66,40 @@ pub proof fn an_order_only_shrinks_to_zero(
   if gauge > 0 {
     spec above = gauge - 1
     spec hour = leaves + travel_to(trip, above)
-    an_order_only_shrinks_to_zero(known, trips, trip, leaves, above)
+    what_is_left_is_within_the_order(known, trips, trip, leaves, above)
     a_loss_is_within_its_inflow(known, above, hour)
     spec whole = max(figure(known, :inflow, above, hour), all_aboard(known, trips, above, hour))
     a_portion_is_within_its_part(
       flagged_loss(known, above, hour),
       aboard(known, trips, trip, above, hour),
       whole,
+    )
+  }
+}
+
+// This holds of each shipment that `ship` returns.
+pub proof fn no_figure_is_negative(
+  known: Upstream,
+  trips: [Trip],
+  shipment: Shipment,
+  run_hours: u32,
+) {
+  require has_no_negative_reading(known)
+  require shipment.is_whole() and shipment.has_come_to(known, trips, known.stations.size)
+
+  claim shipment.losses.sum(loss => loss.borne.liters) >= 0
+  claim outcome_of(shipment, run_hours).arrived.liters >= 0
+  claim outcome_of(shipment, run_hours).unchecked.liters >= 0
+  claim outcome_of(shipment, run_hours).on_its_way.liters >= 0
+
+  spec trip = shipment.trip
+  prove every at, parcel in shipment.parcels { 0 <= parcel.left <= trip.order.liters } by {
+    what_is_left_is_within_the_order(
+      known,
+      trips,
+      trip,
+      trip.leaving.first + at,
+      known.stations.size,
     )
   }
 }

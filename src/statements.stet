@@ -21,7 +21,7 @@ pub fn report(river: River, gauges: [Gauge]) -> Text {
   for shipment in ship(every_logbook, trips) {
     outcome = outcome_of(shipment, river.hours)
     text += statement(river, shipment, outcome)
-    buyers.get_or_insert(shipment.trip.order.buyer, Totals {}).add(shipment, outcome)
+    buyers.get_or_insert(shipment.trip.order.buyer, Totals()).add(shipment, outcome)
   }
 
   text += "\nBuyers\n"

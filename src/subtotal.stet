@@ -8,6 +8,12 @@ pub data Subtotal {
   hour_count: Size = 0,
 }
 
+// It counts just these hours, which are in order.
+pub spec fn Subtotal.counts(self, hours: [Int]) -> Bool {
+  span = @hours else return @hour_count == 0 and hours.size == 0
+  @hour_count == hours.size and hours.first() == span.first and hours.last() == span.last
+}
+
 // Hours have to be added in order.
 pub fn Subtotal.add(edit self, hour: Hour, liters: Liters) {
   @liters += liters
