@@ -1,13 +1,15 @@
 // Follows each hour of every order down the river, a gauge at a time, and shares out the losses.
 import ./balance { Balance, Liters }
-import ./finding { Finding, Stretch, find }
+import ./finding { Finding, find }
+import ./loss {
+  Loss, Losses, a_losing_hour_adds_to_its_line, other_hours_add_nothing, rides_a_loss,
+}
 import ./sharing_rules {
   aboard, all_aboard, figure, flagged_loss, has_balance, is_checked_above, is_pumped_above,
-  left_above, portion,
+  is_stretch_at, left_above, portion, share_at,
 }
 import ./station { GaugeId, Hour }
 import ./stretch_rules { heard }
-import ./subtotal { Subtotal }
 import ./trip { Trip }
 import ./upstream { Upstream }
 
@@ -16,14 +18,6 @@ pub data Parcel {
   left: Liters,
   is_checked: Bool = true,  // every stretch that it has ridden has a balance
   is_pumped: Bool = false,  // it has ridden the stretch that holds its pump
-}
-
-// The losses of one stretch that an order rode: its shares of them, and what they miss in all.
-pub data Loss {
-  bottom: GaugeId,
-  stretch: Stretch,
-  borne: Subtotal = Subtotal {},
-  missing: Liters = 0,
 }
 
 pub data Shipment {
@@ -55,17 +49,21 @@ pub spec fn Parcel.has_come_to(
     and @is_pumped == is_pumped_above(known, trip, leaves, gauge)
 }
 
+// Each hour of the order has such a parcel, and each line of its losses sums what the rules say.
 pub spec fn Shipment.has_come_to(self, known: Upstream, trips: [Trip], gauge: Size) -> Bool {
-  @parcels.size == @trip.leaving.last - @trip.leaving.first + 1 and every at, parcel in @parcels {
-    parcel.has_come_to(known, trips, @trip, @trip.leaving.first + at, gauge)
-  }
+  @parcels.size == @trip.leaving.last - @trip.leaving.first + 1
+    and every at, parcel in @parcels {
+      parcel.has_come_to(known, trips, @trip, @trip.leaving.first + at, gauge)
+    }
+    and every loss in @losses { loss.is_true_to(known, trips, @trip, @parcels.size) }
 }
 
 spec fn is_finding_at(finding: Finding, known: Upstream, gauge: Size, hour: Int) -> Bool {
   (finding is :no_reading) == (heard(known, gauge, hour) is none)
     and (finding is :balance(_, _)) == has_balance(known, gauge, hour)
-    and if finding is :balance(_, balance) {
-      balance.inflow.liters == figure(known, :inflow, gauge, hour)
+    and if finding is :balance(stretch, balance) {
+      is_stretch_at(stretch, known, gauge, hour)
+        and balance.inflow.liters == figure(known, :inflow, gauge, hour)
         and flagged_loss(known, gauge, hour)
           == if balance.deserved_verdict() is :loss { balance.shortfall() } else { 0 }
     }
@@ -196,7 +194,7 @@ fn Shipment.ride(
   claim identical(@trip, old @trip) and @is_whole() and @has_come_to(known, trips, gauge + 1)
 
   travel = @trip.travel.get(gauge) else return
-  var losses = Map<Stretch, Loss>()
+  var losses = Losses { bottom: gauge }
   for at, edit parcel in @parcels {
     invariant @parcels.size == (old @parcels).size
     invariant every index, each in @parcels {
@@ -209,9 +207,11 @@ fn Shipment.ride(
       )
     }
 
-    invariant @parcels.sum(each => each.left) + losses.values().sum(each => each.borne.liters)
+    invariant @parcels.sum(each => each.left) + losses.borne()
       == (old @parcels).sum(each => each.left)
+    invariant losses.bottom == gauge and losses.are_true_to(known, trips, @trip, at)
 
+    proof other_hours_add_nothing(losses, known, trips, @trip, at)
     if parcel.is_pumped { continue }
     hour = @trip.leaving.first + at + travel
     crossing = crossings[hour]
@@ -221,16 +221,18 @@ fn Shipment.ride(
       :balance(stretch, balance) => if balance.verdict() is :loss {
         share = share_of(balance, parcel.left, crossing.riding)
         parcel.left -= share
-        edit loss = losses.get_or_insert_by(stretch, () => Loss { bottom: gauge, stretch })
-        loss.borne.add(hour, share)
-        loss.missing += balance.missing().liters
+        prove share == share_at(known, trips, @trip, gauge, hour)
+        prove rides_a_loss(known, @trip, gauge, hour)
+        spec before = losses
+        losses.add(stretch, hour, share, balance.missing().liters)
+        proof a_losing_hour_adds_to_its_line(before, losses, stretch, known, trips, @trip, at)
       }
     }
 
     parcel.is_pumped = gauge >= @trip.order.gauge
   }
 
-  @losses.append(losses.values())
+  @losses.append(losses.by_stretch.values())
 }
 
 // What a parcel bears of a loss, when `left` is left of it, and `riding` of all the parcels there.

@@ -1,7 +1,10 @@
 // How losses have to be shared, in terms that only the proofs use. Throughout, `known` holds every
 // logbook, `trips` is all the orders, and one hour of an order is its trip and the hour it
 // `leaves`.
-import ./stretch_rules { Column, heard, is_traced, total_above }
+import ./finding { Stretch }
+import ./stretch_rules {
+  Column, heard, is_traced, passages, silent_among, sources_among, total_above,
+}
 import ./trip { Trip }
 import ./upstream { Upstream }
 
@@ -9,6 +12,12 @@ pub spec fn has_balance(known: Upstream, gauge: Size, hour: Int) -> Bool {
   heard(known, gauge, hour) is not none
     and known.stations.get(gauge) is some(station)
     and is_traced(known, station, hour)
+}
+
+pub spec fn is_stretch_at(stretch: Stretch, known: Upstream, gauge: Size, hour: Int) -> Bool {
+  station = known.stations.get(gauge) else return false
+  met = passages(known, station, hour)
+  stretch.sources == sources_among(known, met) and stretch.bridged == silent_among(known, met)
 }
 
 pub spec fn figure(known: Upstream, column: Column, gauge: Size, hour: Int) -> Int {
