@@ -41,9 +41,6 @@ pub proof fn buyers_never_bear_more_than_a_loss(
   claim trips.sum(trip => share_at(known, trips, trip, gauge, hour)) <= missing
 
   a_loss_is_within_its_inflow(known, gauge, hour)
-  prove every trip in trips { aboard(known, trips, trip, gauge, hour) >= 0 } by {
-    what_is_left_is_within_the_order(known, trips, trip, hour - travel_to(trip, gauge), gauge)
-  }
 
   spec whole = max(figure(known, :inflow, gauge, hour), all_aboard(known, trips, gauge, hour))
   if whole > 0 {
@@ -68,12 +65,6 @@ pub proof fn what_is_left_is_within_the_order(
     spec hour = leaves + travel_to(trip, above)
     what_is_left_is_within_the_order(known, trips, trip, leaves, above)
     a_loss_is_within_its_inflow(known, above, hour)
-    spec whole = max(figure(known, :inflow, above, hour), all_aboard(known, trips, above, hour))
-    a_portion_is_within_its_part(
-      flagged_loss(known, above, hour),
-      aboard(known, trips, trip, above, hour),
-      whole,
-    )
   }
 }
 
@@ -134,7 +125,6 @@ pub proof fn it_does_not_matter_who_ordered_first(
   prove every hour: Int {
     all_aboard(known, trips, gauge, hour) == all_aboard(known, shuffled, gauge, hour)
   } by {
-    permutation_sum(trips, shuffled, trip => aboard(known, trips, trip, gauge, hour))
     sum_same(
       shuffled,
       trip => aboard(known, trips, trip, gauge, hour),
@@ -150,7 +140,11 @@ proof fn a_loss_is_within_its_inflow(known: Upstream, gauge: Size, hour: Int) {
 
   if known.stations.get(gauge) is some(station) {
     no_column_is_negative(known, :inflow, station, hour, station.inflows.size)
+
+    // A loss exceeds the tolerances, so it's positive.
     no_column_is_negative(known, :tolerance, station, hour, station.inflows.size)
+
+    // It's what remains of the inflow once the withdrawals and the reading are taken off.
     no_column_is_negative(known, :withdrawn, station, hour, station.inflows.size)
   }
 }
@@ -176,23 +170,10 @@ proof fn no_column_is_negative(
   }
 }
 
-proof fn a_portion_is_within_its_part(missing: Int, part: Int, whole: Int) {
-  require 0 <= missing <= whole and part >= 0
-
-  claim 0 <= portion(missing, part, whole) <= part
-}
-
 proof fn portions_add_up(trips: [Trip], part: fn(Trip) -> Int, missing: Int, whole: Int) {
   require missing >= 0 and whole > 0 and trips.sum(part) <= whole
 
   claim trips.sum(trip => portion(missing, part(trip), whole)) <= missing
 
-  sum_scaled(
-    trips,
-    whole,
-    trip => portion(missing, part(trip), whole),
-    trip => whole * portion(missing, part(trip), whole),
-  )
-  sum_scaled(trips, missing, part, trip => missing * part(trip))
   sum_le(trips, trip => whole * portion(missing, part(trip), whole), trip => missing * part(trip))
 }
