@@ -144,6 +144,20 @@ The proofs are about the figures before they're printed, and cover any call that
 - Putting these together is only tested: which releases get rows, the hours of arrival that each
   gauge is given, and how the lines are printed, with their first and last hours.
 
+**An order,** going by the gauges' logbooks, its hours at the dam and its travel times:
+- Each hour rides the stretches and bears the shares that are described above. So it bears nothing
+  of a balance that isn't a loss, or that it didn't ride.
+- What's left of each hour is in just the right one of "arrived", "unchecked" and "on its way". In a
+  buyer's sum, those and "lost" add up to what was ordered.
+- Each "LOSS" line sums the shares and the missing liters of exactly the hours in which the order
+  rode a loss of that stretch. Every line has its true first hour, last hour and count of hours.
+- If no reading is negative, as none of the simulated meters' is, then none of an order's four
+  figures is, and all the orders together never bear more of a balance than it misses.
+- No share depends on the order in which the orders are taken.
+- Only tested: the hours and travel times that an order is given, that two gauges' balances never
+  cover the same water, that a stretch is listed even if the share is 0, the order of the lines,
+  which buyer's sum a statement goes into, and that the radios change no statement.
+
 It's also proved that a river file which is accepted has no fork, so that a gauge with true
 descriptions meets no gauge twice in one balance; that the simulated meters keep within their
 tolerances, and give a reading unless they're off; that no message changes a gauge's own readings or
@@ -154,14 +168,18 @@ hour that it could use, that a recovered network gives a perfect one's balances,
 network and true flows, the rest of reading a file, and all that's printed. Generated rivers and
 faults are compared, hour by hour, with a model that sees everything, and with the same river on a
 perfect network. They're also run through the command as files, and each journal row, final balance
-and line of a release is compared with a model's.
+and line of a release is compared with a model's. Generated orders are compared with the two lines
+that they stand for, and their statements with a model's.
 
 A year of a 100-gauge river takes about 2 seconds and 400 MB, and 1.2 GB if every radio is off for
 2,000 hours of it. A release costs at least the square of the gauges below its dam: one that lasts
-all year adds 2 seconds with 100 gauges, and 26 with 300.
+all year adds 2 seconds with 100 gauges, and 26 with 300. With 100 gauges, 1,000 week-long orders
+add 1 or 2 seconds and 100 MB, and 1,000 year-long ones add about 30 seconds and 250 MB.
 
 **Checked as it runs,** and a panic if it fails: that no sum overflows, and that a station's
 neighbors come before it.
 
 Most claims are on the functions that they're about. Those about the real water and about blame are
-in src/conservation.stet, src/release_truth.stet, src/blame.stet and src/counted_once.stet.
+in src/conservation.stet, src/release_truth.stet, src/blame.stet and src/counted_once.stet. The
+rules for sharing losses are in src/sharing_rules.stet, and what follows for buyers is in
+src/fair_shares.stet.
