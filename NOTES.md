@@ -1,7 +1,11 @@
 # Notes
 
 ## Open questions about the spec
-None.
+- How should `--losses` list a loss across a gauge whose meter was off? Its ticket gives each gauge
+  one line, named by its upstream neighbors. But if Mill has no reading and the leak is above it,
+  "Mill > Farm" would accuse a stretch that lost nothing, against rules 2 and 4. So those hours get
+  a line of their own, "Dam > Farm, spanning Mill", as in a statement, and a gauge can have several
+  lines. If no loss spans a silent gauge, the list is just as the ticket has it.
 
 ## Rules that must always hold
 1. Each withdrawal and each tributary enters a balance exactly once, in whole liters, however often
@@ -23,14 +27,16 @@ None.
 10. A buyer bears only flagged losses that their water rode through. No loss is shared out twice,
     and buyers together never bear more than it.
 11. A buyer's figures don't depend on the radios, or on whose order was written first.
+12. The list of losses counts every flagged hour exactly once, and its lines add up to its total.
+13. The list of losses doesn't depend on the radios.
 
 ## Other rules
 - Gauges start with no map. Each passes its own description downstream, learns of one more station
   an hour, and may radio any gauge that it has learned of. A station whose description never arrived
   can't be bridged, so a radio that's off for the whole run leaves both its stretches "unknown".
 - Too much water is flagged as a gain, by the same rule as a loss.
-- Two gauges may post stretches that overlap, and so show the same loss. There's no total for the
-  whole river.
+- Two gauges may post stretches that overlap, and so show the same loss. So the final balances have
+  no total for the whole river. Only `--losses` has one, since its balances never overlap.
 - A withdrawal or a leak is timed by the hour in which its water would have passed the gauge below
   it. Withdrawals are declared before the run, and are exact. Two equal lines are two withdrawals.
 - Tolerances add in full, over gauges and over hours. So a steady leak within the hourly tolerance
@@ -66,6 +72,11 @@ None.
 - An hour with nothing left of it still counts as an hour, so a statement's line can say "0 L".
 - Buyers are the same only if their names are spelled exactly alike. A buyer may have a gauge's name.
   As in a gauge's name, line separators and marks that turn text around count as control characters.
+- `--losses` goes by the same hourly balances as the statements, each judged alone. So its figures
+  can differ from the final balances'. "No loss was flagged" is also what it says if no hour has a
+  balance at all.
+- Its lines that miss the same liters go by their bottom gauges' order in the file, and one gauge's
+  by their first hours.
 - Reports on 300 gauges below one dam needn't be faster than README.md says they are.
 - What's expected can be negative, if a withdrawal is fed by an undeclared gain.
 - Rivers join but don't fork: a gauge flows into at most one other.
