@@ -42,11 +42,7 @@ pub fn Simulation.step(edit self) -> List<Posting>? {
   if @now + 1 >= @end { return none }
   @now += 1
 
-  if @now < @river.hours {
-    for id, site in @river.sites {
-      @gauges[id].measure(site.read_meter(@now, @flows[id].at(@now), edit @noise))
-    }
-  }
+  if @now < @river.hours { @read_meters() }
 
   for edit gauge in @gauges {
     for request in gauge.requests(@now) { @network.send(request, @now) }
@@ -59,4 +55,21 @@ pub fn Simulation.step(edit self) -> List<Posting>? {
   var postings = List<Posting>()
   for edit gauge in @gauges { postings.append(gauge.post(@now)) }
   postings
+}
+
+// Ends the run with only its readings taken, for when just the logbooks are wanted. They're the
+// same as after every `step`, but nothing is sent or posted.
+pub fn Simulation.finish_without_radios(edit self) {
+  while @now + 1 < @river.hours {
+    @now += 1
+    @read_meters()
+  }
+
+  @now = @end - 1
+}
+
+fn Simulation.read_meters(edit self) {
+  for id, site in @river.sites {
+    @gauges[id].measure(site.read_meter(@now, @flows[id].at(@now), edit @noise))
+  }
 }

@@ -152,6 +152,15 @@ test "a fault changes no other reading" (seed: Int) {
   }
 }
 
+test "a run without radios takes the same readings, and sends nothing" (seed: Int) {
+  scenario = made_up_scenario(seed)
+  var quiet = Simulation(scenario, seed)
+  quiet.finish_without_radios()
+  expect quiet.gauges.map(gauge => gauge.logbook.entries)
+    == finished(scenario, seed).gauges.map(gauge => gauge.logbook.entries)
+  expect quiet.step() is none and quiet.network.traffic.sent == 0
+}
+
 test "the seed chooses both the meters' errors and the network's luck" {
   scenario = Scenario { ..made_up_scenario(1), faults: Faults { drop: 50 } }
   one = finished(scenario, 1)
