@@ -1,10 +1,11 @@
-// water [FILE] [--seed N] [--summary]
+// water [FILE] [--seed N] [--summary] [--losses]
 //
 // Simulates the gauges of a made-up river, and prints the balances that they post.
 import cli
 import io
 import system
 import ./journal { Journal }
+import ./loss_list
 import ./releases
 import ./river_file
 import ./simulation { Scenario, Simulation }
@@ -18,6 +19,7 @@ data Options {
   file: cli.File?,  // a river file, or the built-in demo if there's none
   seed: Int = 1,    // chooses the meters' errors and the network's luck
   summary: Bool,    // print only the final balances, the releases and the statements
+  losses: Bool,     // print only the flagged losses, worst first
 }
 
 Options is cli.Cli { file as "FILE", seed as "--seed N" }
@@ -48,6 +50,12 @@ fn run(options: Options) {
 
   journal = Journal(scenario.river)
   io.with_stdout(print => {
+    if options.losses {
+      simulation.finish_without_radios()
+      print(loss_list.report(scenario.river, simulation.gauges))
+      return
+    }
+
     if not options.summary { print(journal.heading()) }
     while simulation.step() is some(postings) {
       if options.summary { continue }

@@ -695,6 +695,191 @@ test "orders that exceed the inflow share all of a loss, and none that isn't fla
   })
 }
 
+fn expect_losses(river: Str, stdout: Str, options: Str = "") {
+  with_river(river, () => {
+    expect run_command("river --losses {options}") == CommandResult { stdout }
+  })
+}
+
+test "the losses are listed worst first, and added up" with scenarios {
+  river = """
+    hours 10
+    gauge Dam tolerance 0
+    gauge Creek tolerance 0
+    gauge Mill tolerance 0 from Dam 2 from Creek 1
+    gauge Farm tolerance 0 from Mill 1
+    flow Dam 1000
+    flow Creek 200
+    withdraw Mill 100
+    leak Mill 200 hours 2-3
+    leak Farm 250 hours 3-4
+    leak Farm 400 hours 8
+    """
+
+  expected = """
+    Losses, worst first
+      hours 3-8       LOSS      Mill > Farm: 900 ± 0 L short (in 3 of these hours)
+      hours 2-3       LOSS      Dam + Creek > Mill: 400 ± 0 L short
+    Flagged in all: 1,300 ± 0 L short
+
+    """
+
+  expect_losses(river, expected)
+}
+
+test "a gain takes nothing off a listed loss, and ties go by the order of the gauges"
+    with scenarios {
+  river = """
+    hours 9
+    gauge Dam tolerance 0
+    gauge Lake tolerance 0
+    gauge Weir tolerance 0 from Lake 1
+    gauge Mill tolerance 0 from Dam 1
+    gauge Farm tolerance 0 from Mill 1 from Weir 2
+    flow Dam 5000
+    flow Lake 3000
+    leak Weir 600 hours 7
+    leak Mill 300 hours 1-2
+    flow Mill 900 hours 5
+    leak Farm 601 hours 4
+    """
+
+  expected = """
+    Losses, worst first
+      hour 4          LOSS      Mill + Weir > Farm: 601 ± 0 L short
+      hour 7          LOSS      Lake > Weir: 600 ± 0 L short
+      hours 1-2       LOSS      Dam > Mill: 600 ± 0 L short
+    Flagged in all: 1,801 ± 0 L short
+
+    """
+
+  expect_losses(river, expected, options: "--summary")
+}
+
+test "with no hour of loss, the list says that none was flagged" with scenarios {
+  river = """
+    hours 6
+    gauge Dam tolerance 0
+    gauge Mill tolerance 0 from Dam 1
+    flow Dam 1000
+    withdraw Mill 400
+    flow Mill 50 hours 3
+    """
+
+  expect_losses(river, "No loss was flagged\n")
+}
+
+test "only the hours that exceed their own tolerances are listed" with scenarios {
+  river = """
+    hours 8
+    gauge Dam tolerance 10
+    gauge Mill tolerance 10 from Dam 1
+    gauge Farm tolerance 30 from Mill 1
+    flow Dam 1000
+    leak Mill 18
+    leak Farm 100 hours 4
+    """
+
+  expected = """
+    Losses, worst first
+      hour 4          LOSS      Mill > Farm: 98 ± 40 L short
+      hours 1-7       LOSS      Dam > Mill: 79 ± 60 L short (in 3 of these hours)
+    Flagged in all: 177 ± 100 L short
+
+    """
+
+  expect_losses(river, expected, options: "--seed 3")
+}
+
+test "a loss that a cut link shows twice is listed once" with scenarios {
+  river = """
+    hours 6
+    gauge Dam tolerance 0
+    gauge Mill tolerance 0 from Dam 1
+    gauge Farm tolerance 0 from Mill 2
+    flow Dam 1500
+    leak Mill 400 hours 2-3
+    cut Mill Farm hours 2-
+    """
+
+  expected = """
+    Losses, worst first
+      hours 2-3       LOSS      Dam > Mill: 800 ± 0 L short
+    Flagged in all: 800 ± 0 L short
+
+    """
+
+  expect_losses(river, expected)
+}
+
+test "the list needs no message, and leaves out the hours that have no balance" with scenarios {
+  river = """
+    hours 8
+    gauge Dam tolerance 0
+    gauge Mill tolerance 0 from Dam 1
+    gauge Farm tolerance 0 from Mill 2
+    flow Dam 1000
+    release Dam 700 hours 2-3
+    order Ann 500 from Dam to Farm hours 4-8
+    leak Mill 100
+    leak Farm 150 hours 4-
+    meter-off Dam hours 2
+    meter-off Farm hours 7
+    drop 100%
+    """
+
+  expected = """
+    Losses, worst first
+      hours 1-7       LOSS      Dam > Mill: 600 ± 0 L short (in 6 of these hours)
+      hours 4-6       LOSS      Mill > Farm: 450 ± 0 L short
+    Flagged in all: 1,050 ± 0 L short
+
+    """
+
+  expect_losses(river, expected)
+}
+
+test "a river that runs dry gets no list of losses" with scenarios {
+  river = """
+    hours 6
+    gauge Dam tolerance 0
+    gauge Mill tolerance 0 from Dam 1
+    gauge Farm tolerance 0 from Mill 2
+    flow Dam 1000
+    leak Mill 600 hours 2
+    leak Farm 600 hours 4
+    """
+
+  stderr = "water: more is taken above Farm than the river holds in hour 4\n"
+  with_river(river, () => {
+    expect run_command("river --losses") == CommandResult { exit_code: 1, stderr }
+  })
+}
+
+test "a loss across a silent gauge is listed for the whole stretch spanning it" with scenarios {
+  river = """
+    hours 8
+    gauge Dam tolerance 0
+    gauge Mill tolerance 0 from Dam 1
+    gauge Farm tolerance 0 from Mill 2
+    flow Dam 1000
+    leak Mill 300 hours 2-3
+    leak Farm 50 hours 7
+    meter-off Mill hours 3
+    """
+
+  expected = """
+    Losses, worst first
+      hour 2          LOSS      Dam > Mill: 300 ± 0 L short
+      hour 5          LOSS      Dam > Farm, spanning Mill: 300 ± 0 L short
+      hour 7          LOSS      Mill > Farm: 50 ± 0 L short
+    Flagged in all: 650 ± 0 L short
+
+    """
+
+  expect_losses(river, expected)
+}
+
 test "with no file it runs the demo, and a seed repeats a run" with scenarios {
   with_river(demo, () => {
     expect run_command("") == run_command("river --seed 1")

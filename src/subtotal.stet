@@ -1,4 +1,4 @@
-// The liters and the hours of one line of a statement.
+// The liters and the hours of one line of a statement, or of the list of losses.
 import ./balance { Liters }
 import ./station { Hour, Window }
 

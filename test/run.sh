@@ -35,5 +35,8 @@ expect_text err '--seed'
 expect_exit 3 sh -c '"$PROGRAM" > /dev/full'
 expect_text err 'the output is incomplete'
 
+expect_exit 3 sh -c '"$PROGRAM" --losses > /dev/full'
+expect_text err 'the output is incomplete'
+
 expect_exit 0 "$PROGRAM" --help
 expect_text out usage
