@@ -1,6 +1,8 @@
 // These tests run the real main on a simulated machine.
 import server/scenarios { CommandResult, run_command }
-import ./made_up { file_of, made_up_orders, made_up_scenario }
+import ./made_up { file_of, finished, made_up_orders, made_up_scenario }
+import ./model { Model }
+import ./model_losses
 import ./model_text
 
 // Runs a test's commands on a machine whose file `river` holds this text.
@@ -878,6 +880,17 @@ test "a loss across a silent gauge is listed for the whole stretch spanning it" 
     """
 
   expect_losses(river, expected)
+}
+
+test "the list of losses is the model's, going by a whole run with its radios" (seed: u16)
+    with scenarios {
+  scenario = made_up_scenario(seed)
+  orders = made_up_orders(scenario.river, seed)
+  file = file_of(scenario) + orders.map(order => order.text()).join("")
+  ordered = river_file.parse(file)
+  run = finished(ordered, seed)
+  expected = model_losses.losses(Model { river: ordered.river, gauges: run.gauges })
+  expect_losses(file, expected, options: "--seed {seed}")
 }
 
 test "with no file it runs the demo, and a seed repeats a run" with scenarios {

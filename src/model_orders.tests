@@ -5,7 +5,7 @@ import ./model { Model }
 import ./station { GaugeId, Hour }
 
 // The bottom of a stretch, in one hour.
-data Place { gauge: GaugeId, hour: Hour }
+pub data Place { gauge: GaugeId, hour: Hour }
 data Charge { place: Place, share: Int, missing: Int }
 
 data OrderHour {
@@ -17,9 +17,9 @@ data OrderHour {
   charges: List<Charge> = [],
 }
 
-data Sums { inflow: Int, missing: Int, tolerance: Int }
+pub data Sums { inflow: Int, missing: Int, tolerance: Int }
 
-fn sums_at(model: Model, place: Place) -> Sums? {
+pub fn sums_at(model: Model, place: Place) -> Sums? {
   measured = try model.gauges[place.gauge].logbook.entries[place.hour]
   tally = try model.tally(place.gauge, place.hour, (id, hour) => model.is_meter_off(id, hour))
   Sums {
@@ -139,7 +139,7 @@ fn statement(model: Model, order: OrderLine, hours: [OrderHour]) -> Text {
   text
 }
 
-fn stretch_name(model: Model, bottom: Place) -> Text {
+pub fn stretch_name(model: Model, bottom: Place) -> Text {
   above = places_above(model, bottom)
   sources = above.filter(place => not model.is_meter_off(place.gauge, place.hour))
   silent = above.filter(place => not sources.has(place))
@@ -166,7 +166,7 @@ fn period(hours: [Hour]) -> Text {
   if hours.size == 1 { "hour {hours[0]}" } else { "hours {hours[0]}-{hours[hours.size - 1]}" }
 }
 
-fn row(hours: [Hour], verdict: Str, details: Str) -> Text {
+pub fn row(hours: [Hour], verdict: Str, details: Str) -> Text {
   skips = hours[1..].any(hour => not hours.has(hour - 1))
   note = if skips { " (in {hours.size} of these hours)" } else { "" }
   "  " + period(hours).pad_end(15) + " " + verdict.pad_end(10) + details + note + "\n"
