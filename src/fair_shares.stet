@@ -124,12 +124,6 @@ pub proof fn it_does_not_matter_who_ordered_first(
 
   prove every hour: Int {
     all_aboard(known, trips, gauge, hour) == all_aboard(known, shuffled, gauge, hour)
-  } by {
-    sum_same(
-      shuffled,
-      trip => aboard(known, trips, trip, gauge, hour),
-      trip => aboard(known, shuffled, trip, gauge, hour),
-    )
   }
 }
 
