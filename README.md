@@ -10,6 +10,7 @@ release, and what became of each buyer's order.
     tmp/main                                  # runs the built-in demo
     tmp/main rivers/demo.river --seed 7       # other meter errors, other lost messages
     tmp/main rivers/demo.river --summary      # only the final balances, releases and statements
+    tmp/main rivers/demo.river --losses       # only the flagged losses, worst first
 
 It exits with 1 for a mistake in the river, 2 for a bad option or a file that can't be read, and 3
 if output was lost. A loss doesn't change the exit code.
@@ -68,6 +69,20 @@ every logbook, collected after the run, which bridge only the gauges that have n
 - What's left is "on its way" if it reaches the buyer's gauge after the run. Otherwise it's
   "unchecked" if any part of its ride has no balance, and otherwise it has "arrived".
 - A "LOSS" line gives the hours of its balances, and the other lines those at the buyer's gauge.
+
+`--losses` prints this list and nothing else, with or without `--summary`. Here it is for the demo:
+
+    Losses, worst first
+      hours 4-6       LOSS      Dam + Alder > Mill: 27,101 ± 3,900 L short
+      hour 10         LOSS      Weir > Ferry: 3,605 ± 1,300 L short
+      hour 11         LOSS      Mill > Ferry, spanning Weir: 3,574 ± 1,300 L short
+    Flagged in all: 34,280 ± 6,500 L short
+
+It goes by the same hourly balances as the statements. A line adds up the hours in which its stretch
+says "LOSS", and a gain takes nothing off. It runs from the first of them to the last, and says how
+many it counts if it skips some. A loss across a gauge with no reading is listed for the whole
+stretch spanning it, so a gauge can end several lines. Ties go by the order of the gauges in the
+file. If no hour is a loss, the output is "No loss was flagged".
 
 ## River files
 [rivers/demo.river](rivers/demo.river) is one to start from. Numbers are whole, volumes are liters
@@ -158,6 +173,17 @@ The proofs are about the figures before they're printed, and cover any call that
   cover the same water, that a stretch is listed even if the share is 0, the order of the lines,
   which buyer's sum a statement goes into, and that the radios change no statement.
 
+**The list of losses,** going by the gauges' logbooks:
+- A stretch has exactly one line if any of its hourly balances is a loss, and otherwise none.
+- A line sums the missing liters and the tolerances of exactly those hours, and has their true first
+  hour, last hour and count.
+- "Flagged in all" is the sum of the lines, and also of every flagged hour of every gauge.
+- The lines go by missing liters, most first, and ties by their bottom gauges.
+- If the meters keep within their tolerances, a line's stretch really lost water in each hour that
+  it counts, and what it lost in them is within the range given.
+- Only tested: that the radios change nothing, that two gauges' balances never cover the same water,
+  and the order of one gauge's lines that tie.
+
 It's also proved that a river file which is accepted has no fork, so that a gauge with true
 descriptions meets no gauge twice in one balance; that the simulated meters keep within their
 tolerances, and give a reading unless they're off; that no message changes a gauge's own readings or
@@ -169,17 +195,19 @@ network and true flows, the rest of reading a file, and all that's printed. Gene
 faults are compared, hour by hour, with a model that sees everything, and with the same river on a
 perfect network. They're also run through the command as files, and each journal row, final balance
 and line of a release is compared with a model's. Generated orders are compared with the two lines
-that they stand for, and their statements with a model's.
+that they stand for, and their statements with a model's, as is the list of losses.
 
 A year of a 100-gauge river takes about 2 seconds and 400 MB, and 1.2 GB if every radio is off for
 2,000 hours of it. A release costs at least the square of the gauges below its dam: one that lasts
 all year adds 2 seconds with 100 gauges, and 26 with 300. With 100 gauges, 1,000 week-long orders
 add 1 or 2 seconds and 100 MB, and 1,000 year-long ones add about 30 seconds and 250 MB.
+`--losses` sends no messages, so a year of 100 gauges takes about a second or less and 220 MB. It
+takes 4 seconds if every travel time is longer than the run.
 
 **Checked as it runs,** and a panic if it fails: that no sum overflows, and that a station's
 neighbors come before it.
 
 Most claims are on the functions that they're about. Those about the real water and about blame are
-in src/conservation.stet, src/release_truth.stet, src/blame.stet and src/counted_once.stet. The
-rules for sharing losses are in src/sharing_rules.stet, and what follows for buyers is in
-src/fair_shares.stet.
+in src/conservation.stet, src/release_truth.stet, src/ranking_truth.stet, src/blame.stet and
+src/counted_once.stet. The rules for sharing losses are in src/sharing_rules.stet, and what follows
+for buyers is in src/fair_shares.stet.
