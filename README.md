@@ -116,13 +116,19 @@ logbooks, so no message can count twice. The rules are in src/gauge.stet, src/up
 src/balance.stet.
 
 ## What's proved, and what's tested
-The proofs are about the figures before they're printed, and cover any call that doesn't panic.
+The proofs are about the figures before they're printed, and cover any call that doesn't panic. A
+gauge's *logbook* is its own readings, and its *ledger* is the latest that it posted for each hour.
+Its *description* gives its tolerance, upstream neighbors, travel times and declared withdrawals.
+
+No flag doesn't mean that nothing was lost. Nothing is proved of the water in an hour that has no
+balance, and what "really went missing" is a stretch's leaks less its undeclared gains, so a gain
+can hide a leak.
 
 **Every hourly balance,** going by the readings and descriptions that its gauge holds:
 - It counts each withdrawal and each tributary of the stretch exactly once, shifted by its travel
   time, across any number of silent gauges. There's a balance exactly when the gauge has a reading
   of its own and every branch above it leads to one.
-- Its sources are the nearest gauges on each branch that were heard from for that water, and it
+- It starts at the nearest gauges on each branch that were heard from for that water, and it
   spans exactly the silent ones between. No tributary is left out, no gauge from elsewhere is named,
   and the figures come from the named gauges alone. With no balance, it names just the neighbors
   that couldn't be bridged, or says that its own meter gave nothing.
@@ -131,9 +137,9 @@ The proofs are about the figures before they're printed, and cover any call that
   stretch is within the range given. So a flag is never a false alarm, and a loss of more than twice
   the combined tolerances is always flagged.
 - What a gauge posts is worked out from all that it holds at that moment, and its ledger never
-  changes without a posting. From a stretch's first balance on, each hour is posted by the time that
-  the gauge's patience with it runs out. That it's posted sooner when it can be, and revised on
-  time, is only tested.
+  changes without a posting. From a stretch's first balance on, each hour is posted at most
+  `patience` hours late. That it's posted sooner when it can be, and that a late reading revises it,
+  is only tested.
 
 **The final balances,** going by a gauge's ledger:
 - Each hour of the ledger is in exactly one row, and every hour of a row has that row's stretch and
@@ -141,37 +147,36 @@ The proofs are about the figures before they're printed, and cover any call that
 - A row's volumes and tolerances are the sums of its hours'. That like hours are joined into as few
   rows as possible is only tested.
 
-**A release,** going by the gauges' logbooks:
+**A release,** going by the gauges' logbooks and the hours in which it reaches each gauge:
 - It's followed through every gauge below its dam, by whichever tributary, to the river's mouth. The
   travel times add up, and each gauge's figures reach back to the dam in the hour the water left it.
-- A gauge's total counts each of the given hours that has a balance once, and no other.
+- A gauge's total counts each of those hours that has a balance once, and no other.
 - If the meters keep within their tolerances, what would have arrived had nothing gone missing is
   within the "should get" range, and what really went missing is within the other. The total's
   verdict is never a false alarm, and flags any loss of more than twice the combined tolerances.
-- If any of those hours is a loss when judged alone and the total isn't, exactly those hours are
-  named and summed. With such meters, each of them really lost water, and what they lost is within
-  the range given. An hour that lost more than twice its own combined tolerances is always named,
-  unless the total is a loss.
-- "No reading of its own" sums exactly the given hours that lack nothing but the gauge's reading.
+- If the total isn't a loss, "judged hour by hour" sums exactly those of its hours that are a loss
+  by themselves. With such meters, each of them really lost water, what they lost is within the
+  range given, and they include any that lost more than twice its own combined tolerances.
+- "No reading of its own" sums exactly the hours that lack nothing but the gauge's reading.
   With such meters, what would have arrived had nothing gone missing is within its range.
 - "Still on its way" has exactly the hours of arrival that come after the run, and the release's
   liters for each. No hour counts twice among the total, "no reading" and "still on its way".
-- Putting these together is only tested: which releases get rows, the hours of arrival that each
-  gauge is given, and how the lines are printed, with their first and last hours.
+- Putting these together is only tested: which releases get rows, the hours in which they reach each
+  gauge, and how the lines are printed, with their first and last hours.
 
 **An order,** going by the gauges' logbooks, its hours at the dam and its travel times:
-- Each hour rides the stretches and bears the shares that are described above. So it bears nothing
-  of a balance that isn't a loss, or that it didn't ride.
-- What's left of each hour is in just the right one of "arrived", "unchecked" and "on its way". In a
-  buyer's sum, those and "lost" add up to what was ordered.
+- Each hour rides the stretches and bears the shares that "Reading the output" describes. So it
+  bears nothing of a balance that isn't a loss, or that it didn't ride.
+- What's left of each hour is in just the right one of "arrived", "unchecked" and "on its way". Those
+  and "lost" add up to what was ordered. In a buyer's line, the four add up to its "ordered".
 - Each "LOSS" line sums the shares and the missing liters of exactly the hours in which the order
   rode a loss of that stretch. Every line has its true first hour, last hour and count of hours.
 - If no reading is negative, as none of the simulated meters' is, then none of an order's four
   figures is, and all the orders together never bear more of a balance than it misses.
 - No share depends on the order in which the orders are taken.
-- Only tested: the hours and travel times that an order is given, that two gauges' balances never
-  cover the same water, that a stretch is listed even if the share is 0, the order of the lines,
-  which buyer's sum a statement goes into, and that the radios change no statement.
+- Only tested: working out an order's hours and travel times from the file; that each stretch where
+  it rode a loss is listed once, even if the share is 0; the order of the lines; and that each
+  figure in a buyer's line is the sum of that buyer's statements.
 
 **The list of losses,** going by the gauges' logbooks:
 - A stretch has exactly one line if any of its hourly balances is a loss, and otherwise none.
@@ -181,13 +186,18 @@ The proofs are about the figures before they're printed, and cover any call that
 - The lines go by missing liters, most first, and ties by their bottom gauges.
 - If the meters keep within their tolerances, a line's stretch really lost water in each hour that
   it counts, and what it lost in them is within the range given.
-- Only tested: that the radios change nothing, that two gauges' balances never cover the same water,
-  and the order of one gauge's lines that tie.
+- Only tested: the order of one gauge's lines that tie, and that `--losses` takes the same readings
+  as a full run.
 
-It's also proved that a river file which is accepted has no fork, so that a gauge with true
-descriptions meets no gauge twice in one balance; that the simulated meters keep within their
-tolerances, and give a reading unless they're off; that no message changes a gauge's own readings or
-description; and that merging part of a logbook into a copy never changes or repeats an entry.
+For both orders and the list of losses, it's only tested that the radios change nothing, and that
+the same lost water is never counted at two gauges.
+
+**Also proved:**
+- A river file that's accepted has no fork. So, given true descriptions, no gauge counts twice in
+  one balance.
+- The simulated meters keep within their tolerances, and give a reading unless they're off.
+- No message changes a gauge's own readings or description.
+- Adding readings to a copy of a logbook never changes or repeats one that's already there.
 
 **Only tested:** that the right readings and descriptions reach a gauge, that its copies skip no
 hour that it could use, that a recovered network gives a perfect one's balances, the simulated
