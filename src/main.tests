@@ -90,6 +90,33 @@ test "all that's printed of a made-up river is what the model says" (seed: u16) 
   })
 }
 
+test "a theft is flagged days after an outage, below two failing meters" with scenarios {
+  var river = """
+    hours 720
+    gauge Dam tolerance 0
+    gauge Mill tolerance 0 from Dam 1
+    gauge Farm tolerance 0 from Mill 1
+    gauge Sea tolerance 0 from Farm 1
+    flow Dam 1000
+    cut Dam Sea
+    cut Mill Sea
+    meter-off Farm
+    leak Mill 500 hours 701
+
+    """
+
+  for hour in 1..720 by 2 { river += "meter-off Mill hours {hour}\n" }
+  outage = river + "radio-off Sea hours 100-599"
+  scenarios.run(main, autostart: false, files: [("calm", river), ("outage", outage)], () => {
+    output = run_command("outage --summary").stdout
+    theft = "  hour 703        LOSS      Dam > Sea, spanning Mill and Farm: 500 ± 0 L short"
+    expect output.lines().filter(row => row.contains("LOSS")) == [theft]
+
+    (balances, _) = output.cut_text("Messages:")
+    expect run_command("calm --summary").stdout.starts_with(balances)
+  })
+}
+
 test "the largest volumes add up exactly, and keep the columns straight" with scenarios {
   most = 1 << 56
   river = """
