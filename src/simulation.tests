@@ -103,6 +103,50 @@ test "a gauge gets what it needs through its neighbors, whichever other links ar
   }
 }
 
+// Meters that fail in none, some or all of a fortnight's hours, and links that are cut for good.
+fn patchy_scenario(edit rng: random.Rng) -> Scenario {
+  var river = made_up_river(edit rng), faults = Faults { max_delay: u32(rng.below(2)) }
+  river.hours = 14 * 24
+  for below in 0..river.sites.size {
+    edit site = river.sites[below]
+    failures_in_ten = if site.station.inflows.is_empty() { 0 } else { [0, 5, 5, 10][rng.below(4)] }
+    for hour in 0..14 * 24 {
+      if rng.below(10) < failures_in_ten { site.meter_off.push(Window { first: hour, last: hour }) }
+    }
+
+    for above in 0..below {
+      cuts_in_ten = if site.station.inflows.any(inflow => inflow.from == above) { 1 } else { 8 }
+      if rng.below(10) < cuts_in_ten { faults.outages.push((:link(above, below), all_hours)) }
+    }
+  }
+
+  Scenario { river, faults, patience: u32(rng.below(4)) }
+}
+
+test "a gauge catches up within two days, however long the outage and however many the gaps" (
+  seed: Int,
+) {
+  var rng = random.new(seed)
+  scenario = patchy_scenario(edit rng)
+  undisturbed = finished(Scenario { ..scenario, linger: 500 }, seed)
+
+  // Each gauge in turn is cut off until the last reading is taken, and now and then a second one.
+  count = scenario.river.sites.size
+  for cut_off in 0..count {
+    var disturbed = Scenario { ..scenario, linger: 48 }
+    for id in [cut_off, rng.below(3 * count)].filter(each => each < count) {
+      hours = Window { first: rng.below(48), last: Int(scenario.river.hours) - 1 }
+      disturbed.faults.outages.push((:radio(id), hours))
+    }
+
+    for id, gauge in finished(disturbed, seed).gauges {
+      for hour, finding in undisturbed.gauges[id].ledger {
+        expect gauge.ledger.get(hour) == finding
+      }
+    }
+  }
+}
+
 test "gauges whose radios die for good are bridged, even several in a row" (seed: Int) {
   var rng = random.new(seed)
   var river = made_up_river(edit rng)
