@@ -29,6 +29,8 @@
 11. A buyer's figures don't depend on the radios, or on whose order was written first.
 12. The list of losses counts every flagged hour exactly once, and its lines add up to its total.
 13. The list of losses doesn't depend on the radios.
+14. A gauge that can reach the readings again, directly or through its neighbor, catches up within a
+    number of hours that doesn't grow with the outage's length or the number of gaps in those readings.
 
 ## Other rules
 - Gauges start with no map. Each passes its own description downstream, learns of one more station

@@ -18,6 +18,7 @@ pub type Gauge {
   travel: Map<GaugeId, Hour> = Map(),  // the whole travel time from each upstream gauge
   outlet: Map<GaugeId, GaugeId> = Map(),  // the next gauge down from each upstream gauge
   asking: Map<GaugeId, Wait> = Map(),  // for each gauge whose readings are being asked for
+  wanted_from: Map<GaugeId, Hour> = Map(),  // no earlier hour of that gauge is still needed
   stale: Set<Hour> = Set(),  // hours whose findings have to be worked out again
   pub readonly ledger: Map<Hour, Finding> = Map(),  // the latest finding posted for each hour
 }
@@ -57,7 +58,8 @@ pub fn Gauge.requests(edit self, now: Hour) -> List<Message> {
       last: all_hours.last,
     }
 
-    _ = @ask(want, needed, min(needed, now - inflow.travel - @patience), edit round)
+    overdue = min(needed, now - inflow.travel - @patience)
+    for asked in @ask(want, needed, overdue, edit round) { @wanted_from[asked.gauge] = asked.first }
   }
 
   // The gauges in between may never get a description, so its own gauge is asked for it too.
@@ -155,19 +157,29 @@ pub fn Gauge.receive(edit self, message: Message) -> Message? {
 }
 
 fn Gauge.answer(self, request: Request) -> Reply {
-  Reply {
-    stations: request.stations.filter_map(gauge => copy try @station_of(gauge)),
-    readings: request.readings.filter_map(want => (want.gauge, try @excerpt_for(want))),
+  var readings = List<(GaugeId, Excerpt)>()
+  for want in request.readings {
+    for excerpt in @excerpts_for(want) { readings.push((want.gauge, excerpt)) }
   }
+
+  Reply { stations: request.stations.filter_map(gauge => copy try @station_of(gauge)), readings }
 }
 
 fn Gauge.station_of(self, gauge: GaugeId) -> read Station? {
   if gauge == @station.id { @station } else { @upstream.stations.get(gauge) }
 }
 
-fn Gauge.excerpt_for(self, want: Want) -> Excerpt? {
-  if want.gauge == @station.id { return @logbook.excerpt(want.first, want.last) }
-  (try @upstream.logbooks.get(want.gauge)).excerpt(want.first, want.last)
+fn Gauge.excerpts_for(self, want: Want) -> List<Excerpt> {
+  if want.gauge == @station.id {
+    own = @logbook.excerpt(want.first, want.last) else return []
+    return [own]
+  }
+
+  // Every piece that could bridge this gauge's own gaps goes in one reply. Past the last of them,
+  // its own readings serve instead.
+  copied = @upstream.logbooks.get(want.gauge) else return []
+  last_to_bridge = @logbook.last_gap.map(gap => gap - @travel[want.gauge])
+  copied.excerpts(want.first, want.last, max(want.first, last_to_bridge else want.first))
 }
 
 fn Gauge.learn(edit self, reply: Reply) {
@@ -179,10 +191,20 @@ fn Gauge.learn(edit self, reply: Reply) {
   }
 
   for (gauge, excerpt) in reply.readings {
+    if @would_skip_needed_hour(gauge, excerpt) { continue }
     first_new = max(@upstream.next_hour(gauge), excerpt.first)
     @upstream.add_excerpt(gauge, excerpt)
     for hour in first_new..@upstream.next_hour(gauge) { @stale.add(hour + @travel[gauge]) }
   }
+}
+
+// The sender skips an hour if it has a nearer gauge's reading, but that may not have come here yet.
+fn Gauge.would_skip_needed_hour(self, gauge: GaugeId, excerpt: Excerpt) -> Bool {
+  for hour in max(@upstream.next_hour(gauge), @wanted_from[gauge])..excerpt.first {
+    if not @is_measured_below(gauge, hour) { return true }
+  }
+
+  false
 }
 
 // Every gauge that comes to light is asked about at once, since it can't be bridged over later if
@@ -191,6 +213,7 @@ fn Gauge.note_inflows(edit self, station: Station, onward_travel: Hour) {
   for inflow in station.inflows {
     @outlet[inflow.from] = station.id
     @undescribed.add(inflow.from)
+    @wanted_from[inflow.from] = 0
     @travel[inflow.from] = inflow.travel + onward_travel
   }
 }

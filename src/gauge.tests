@@ -192,6 +192,18 @@ test "a gauge doesn't ask past a gap that a nearer gauge's reading covers" {
   expect gauge.requests(8).map(message => message.to) == [dam, mill, weir]
 }
 
+test "an excerpt is left until a nearer reading covers each hour that it skips" {
+  line = Line()
+  var gauge = copy line.gauges[weir]
+  late = (dam, Excerpt { first: 1, entries: [Volume.zero()] })
+  gauge.learn(Reply { stations: [line.gauges[mill].station], readings: [late] })
+  expect gauge.upstream.next_hour(dam) == 0
+
+  nearer = (mill, Excerpt { first: 0, entries: [none, Volume.zero(), none] })
+  gauge.learn(Reply { stations: [], readings: [nearer, late] })
+  expect gauge.upstream.reading(dam, 1) == Volume.zero()
+}
+
 // The proofs start from what a gauge holds, so this is what ties them to the river.
 test "a gauge only ever holds true copies of the descriptions and logbooks above it" (seed: Int) {
   var run = Simulation(made_up_scenario(seed), seed)

@@ -3,7 +3,7 @@ import ./balance { Volume }
 import ./station { Hour, all_hours }
 
 // An entry is none if the meter gave no reading in that hour.
-pub type Logbook { pub readonly entries: List<Volume?> = [] }
+pub type Logbook { pub readonly entries: List<Volume?> = [], pub readonly last_gap: Hour? = none }
 
 // The entries of a logbook from the hour `first` on.
 pub data Excerpt { first: Size, entries: List<Volume?> }
@@ -13,6 +13,7 @@ pub fn Logbook.new() -> Logbook { Logbook {} }
 pub fn Logbook.record(edit self, entry: Volume?) {
   claim @entries == old @entries + [entry]
 
+  if entry is none { @last_gap = @entries.size }
   @entries.push(entry)
 }
 

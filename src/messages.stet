@@ -12,4 +12,5 @@ pub data Request { stations: List<GaugeId>, readings: List<Want> }
 // Asks for a gauge's readings from the hour `first` to the hour `last`, or as many as there are.
 pub data Want { gauge: GaugeId, first: Size, last: Hour }
 
+// A copy that skips hours is passed on as several excerpts, in order.
 pub data Reply { stations: List<Station>, readings: List<(GaugeId, Excerpt)> }

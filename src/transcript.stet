@@ -52,6 +52,25 @@ pub fn Transcript.excerpt(self, first: Size, last: Hour) -> Excerpt? {
   if entries.is_empty() { none } else { Excerpt { first, entries } }
 }
 
+// The same, but it resumes after the hours that were skipped, as late as the hour `last_start`.
+pub fn Transcript.excerpts(self, first: Size, last: Hour, last_start: Hour) -> List<Excerpt> {
+  claim every part in result {
+    every at, entry in part.entries { @entries.get(part.first + at) == some(entry) }
+  }
+
+  var parts = List<Excerpt>(), hour = first
+  while hour <= min(last, last_start) and hour < @next_hour {
+    if @excerpt(hour, last) is some(part) {
+      hour += part.entries.size
+      parts.push(part)
+    }
+
+    hour += 1
+  }
+
+  parts
+}
+
 pub fn Transcript.last_gap(self) -> Hour? { @gaps.last() }
 
 pub fn Transcript.gaps_from(self, hour: Hour) -> [Hour] {

@@ -31,3 +31,12 @@ test "an excerpt of a copy stops where it's asked to, or at an hour that was ski
   expect copied.excerpt(4, 4) == Excerpt { first: 4, entries: [none] }
   expect copied.excerpt(each(0, 3, 5), 9) is none
 }
+
+test "a copy's excerpts resume after the hours that were skipped, for as long as they're asked to" {
+  parts = [1, 4, 8].map(first => Excerpt { first, entries: [Volume.zero(), none] })
+  var copied = Transcript()
+  for part in parts { copied.merge(part) }
+  expect copied.excerpts(0, 99, 99) == parts
+  expect copied.excerpts(1, 99, 7) == parts[..2]
+  expect copied.excerpts(3, 8, 8) == [parts[1], Excerpt { first: 8, entries: [Volume.zero()] }]
+}
