@@ -909,6 +909,132 @@ test "a loss across a silent gauge is listed for the whole stretch spanning it" 
   expect_losses(river, expected)
 }
 
+test "water that couldn't be checked gets no all-clear" with scenarios {
+  river = """
+    hours 8
+    gauge Dam tolerance 0
+    gauge Mill tolerance 0 from Dam 1
+    gauge Farm tolerance 0 from Mill 1
+    flow Dam 1000
+    leak Mill 500
+    meter-off Dam
+    """
+
+  expected = """
+    No loss was flagged
+
+    Not checked
+      hours 1-7       unknown   Dam > Mill
+
+    """
+
+  expect_losses(river, expected)
+}
+
+test "an hour is checked by a balance further down that spans its gauge" with scenarios {
+  river = """
+    hours 8
+    gauge Dam tolerance 0
+    gauge Mill tolerance 0 from Dam 1
+    gauge Farm tolerance 0 from Mill 1
+    flow Dam 1000
+    leak Mill 500
+    meter-off Mill hours 3-4
+    """
+
+  expected = """
+    Losses, worst first
+      hours 1-7       LOSS      Dam > Mill: 2,500 ± 0 L short (in 5 of these hours)
+      hours 4-5       LOSS      Dam > Farm, spanning Mill: 1,000 ± 0 L short
+    Flagged in all: 3,500 ± 0 L short
+
+    """
+
+  expect_losses(river, expected)
+}
+
+test "a spanning balance can't check the hours at either end of the run" with scenarios {
+  river = """
+    hours 8
+    gauge Dam tolerance 0
+    gauge Mill tolerance 0 from Dam 1
+    gauge Farm tolerance 0 from Mill 1
+    flow Dam 1000
+    leak Mill 500 hours 6-7
+    meter-off Mill
+    """
+
+  expected = """
+    Losses, worst first
+      hour 7          LOSS      Dam > Farm, spanning Mill: 500 ± 0 L short
+    Flagged in all: 500 ± 0 L short
+
+    Not checked
+      hour 7          unknown   Dam > Mill
+      hour 1          unknown   Mill > Farm
+
+    """
+
+  expect_losses(river, expected)
+}
+
+test "unchecked stretches go by the file's order, and say if they skip hours" with scenarios {
+  river = """
+    hours 10
+    gauge Dam tolerance 0
+    gauge Spring tolerance 0
+    gauge Creek tolerance 0 from Spring 1
+    gauge Mill tolerance 0 from Creek 1 from Dam 2
+    gauge Farm tolerance 0 from Mill 1
+    flow Dam 1000
+    flow Spring 1000
+    meter-off Spring hours 2
+    meter-off Creek hours 3-5
+    meter-off Dam hours 4
+    meter-off Farm hours 8-
+    leak Farm 300 hours 7-
+    drop 100%
+    """
+
+  expected = """
+    Losses, worst first
+      hour 7          LOSS      Mill > Farm: 300 ± 0 L short
+    Flagged in all: 300 ± 0 L short
+
+    Not checked
+      hours 3-5       unknown   Spring > Creek (in 2 of these hours)
+      hours 4-6       unknown   Creek + Dam > Mill (in 2 of these hours)
+      hours 8-9       unknown   Mill > Farm
+
+    """
+
+  expect_losses(river, expected)
+}
+
+test "a stretch is unchecked if the run ends before its first balance" with scenarios {
+  river = """
+    hours 8
+    gauge Dam tolerance 0
+    gauge Mill tolerance 0 from Dam 1
+    gauge Farm tolerance 0 from Mill 1
+    flow Dam 1000
+    gauge Sea tolerance 0 from Farm 8
+    leak Sea 400
+    meter-off Farm hours 5
+    """
+
+  expected = """
+    No loss was flagged
+
+    Not checked
+      hour 5          unknown   Mill > Farm
+      from hour 8     unknown   Farm > Sea: the run ends before its first balance
+
+    """
+
+  expect_losses(river, expected)
+}
+
 test "the list of losses is the model's, going by a whole run with its radios" (seed: u16)
     with scenarios {
   scenario = made_up_scenario(seed)
