@@ -1,3 +1,4 @@
+import random
 import ./made_up { finished, made_up_scenario }
 import ./model { Model }
 import ./model_losses
@@ -16,6 +17,23 @@ test "lines that tie are in the model's order" (seed: Int) {
     site.leaks = site.leaks.map(leak => {
       Rate { liters: 50, hours: Window { ..leak.hours, last: leak.hours.first } }
     })
+  }
+
+  gauges = finished(scenario, seed).gauges
+  expect report(scenario.river, gauges)
+    == model_losses.losses(Model { river: scenario.river, gauges })
+}
+
+test "each hour is either held by a balance or listed as unchecked, however short the run" (
+  seed: Int,
+  hours: u8,
+) {
+  var scenario = made_up_scenario(seed), rng = random.new(seed)
+  scenario.river.hours = hours % 30
+  for edit site in scenario.river.sites {
+    for hour in 0..30 {
+      if rng.below(3) == 0 { site.meter_off.push(Window { first: hour, last: hour }) }
+    }
   }
 
   gauges = finished(scenario, seed).gauges

@@ -151,7 +151,7 @@ pub fn stretch_name(model: Model, bottom: Place) -> Text {
   name
 }
 
-fn places_above(model: Model, place: Place) -> List<Place> {
+pub fn places_above(model: Model, place: Place) -> List<Place> {
   var places = List<Place>()
   for inflow in model.river.sites[place.gauge].station.inflows {
     above = Place { gauge: inflow.from, hour: place.hour - inflow.travel }
