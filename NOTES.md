@@ -1,11 +1,7 @@
 # Notes
 
 ## Open questions about the spec
-- How should `--losses` list a loss across a gauge whose meter was off? Its ticket gives each gauge
-  one line, named by its upstream neighbors. But if Mill has no reading and the leak is above it,
-  "Mill > Farm" would accuse a stretch that lost nothing, against rules 2 and 4. So those hours get
-  a line of their own, "Dam > Farm, spanning Mill", as in a statement, and a gauge can have several
-  lines. If no loss spans a silent gauge, the list is just as the ticket has it.
+None.
 
 ## Rules that must always hold
 1. Each withdrawal and each tributary enters a balance exactly once, in whole liters, however often
@@ -31,6 +27,8 @@
 13. The list of losses doesn't depend on the radios.
 14. A gauge that can reach the readings again, directly or through its neighbor, catches up within a
     number of hours that doesn't grow with the outage's length or the number of gaps in those readings.
+15. With `--losses`, each hour of a stretch, from its longest travel time on, is either held by a
+    balance or counted under "Not checked", and never both. The radios don't change which.
 
 ## Other rules
 - Gauges start with no map. Each passes its own description downstream, learns of one more station
@@ -75,8 +73,7 @@
 - Buyers are the same only if their names are spelled exactly alike. A buyer may have a gauge's name.
   As in a gauge's name, line separators and marks that turn text around count as control characters.
 - `--losses` goes by the same hourly balances as the statements, each judged alone. So its figures
-  can differ from the final balances'. "No loss was flagged" is also what it says if no hour has a
-  balance at all.
+  can differ from the final balances'.
 - Its lines that miss the same liters go by their bottom gauges' order in the file, and one gauge's
   by their first hours.
 - Reports on 300 gauges below one dam needn't be faster than README.md says they are.

@@ -10,7 +10,7 @@ release, and what became of each buyer's order.
     tmp/main                                  # runs the built-in demo
     tmp/main rivers/demo.river --seed 7       # other meter errors, other lost messages
     tmp/main rivers/demo.river --summary      # only the final balances, releases and statements
-    tmp/main rivers/demo.river --losses       # only the flagged losses, worst first
+    tmp/main rivers/demo.river --losses       # only the flagged losses, and what wasn't checked
 
 It exits with 1 for a mistake in the river, 2 for a bad option or a file that can't be read, and 3
 if output was lost. A loss doesn't change the exit code.
@@ -70,7 +70,7 @@ every logbook, collected after the run, which bridge only the gauges that have n
   "unchecked" if any part of its ride has no balance, and otherwise it has "arrived".
 - A "LOSS" line gives the hours of its balances, and the other lines those at the buyer's gauge.
 
-`--losses` prints this list and nothing else, with or without `--summary`. Here it is for the demo:
+`--losses` prints a list in place of all that, with or without `--summary`. Here it is for the demo:
 
     Losses, worst first
       hours 4-6       LOSS      Dam + Alder > Mill: 27,101 ± 3,900 L short
@@ -83,6 +83,16 @@ says "LOSS", and a gain takes nothing off. It runs from the first of them to the
 many it counts if it skips some. A loss across a gauge with no reading is listed for the whole
 stretch spanning it, so a gauge can end several lines. Ties go by the order of the gauges in the
 file. If no hour is a loss, the output is "No loss was flagged".
+
+Either is followed by the stretches in which a loss could have gone unseen, if there are any:
+
+    Not checked
+      hours 4-6       unknown   Creek + Dam > Mill (in 2 of these hours)
+      from hour 8     unknown   Farm > Sea: the run ends before its first balance
+
+An hour of a stretch is unchecked if no balance holds it: neither its gauge's, nor one further down
+that spans that gauge. The hours count from the stretch's longest travel time from a neighbor. Each
+stretch gets at most one line, in the order of the file.
 
 ## River files
 [rivers/demo.river](rivers/demo.river) is one to start from. Numbers are whole, volumes are liters
@@ -186,8 +196,9 @@ can hide a leak.
 - The lines go by missing liters, most first, and ties by their bottom gauges.
 - If the meters keep within their tolerances, a line's stretch really lost water in each hour that
   it counts, and what it lost in them is within the range given.
-- Only tested: the order of one gauge's lines that tie, and that `--losses` takes the same readings
-  as a full run.
+- From a stretch's longest travel time on, its unchecked hours are exactly those that no balance holds.
+- Only tested: the order of one gauge's lines that tie, turning the unchecked hours into lines, and
+  that `--losses` takes the same readings as a full run.
 
 For both orders and the list of losses, it's only tested that the radios change nothing, and that
 the same lost water is never counted at two gauges.

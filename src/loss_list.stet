@@ -1,4 +1,4 @@
-// The inspector's view: where the most water went missing.
+// The inspector's view: where the most water went missing, and what couldn't be checked.
 //
 // Like the statements, it's made from the gauges' own logbooks, and mustn't use their ledgers.
 import ./balance { Volume }
@@ -6,10 +6,19 @@ import ./delivery { without_readings_on }
 import ./gauge { Gauge }
 import ./ranking { Line, Ranking, rank }
 import ./river { River }
-import ./wording { counted_line, discrepancy_text, stretch_text, verdict_word }
+import ./unchecked { unchecked_hours }
+import ./upstream { Upstream }
+import ./wording {
+  counted_line, discrepancy_text, never_balanced_row, own_stretch_text, span, stretch_text,
+  verdict_word,
+}
 
 pub fn report(river: River, gauges: [Gauge]) -> Text {
   every_logbook = without_readings_on([], gauges)
+  worst_first(river, every_logbook) + not_checked(river, every_logbook)
+}
+
+fn worst_first(river: River, every_logbook: Upstream) -> Text {
   Ranking { lines, total } = rank(every_logbook, river.hours)
   if lines.is_empty() { return "No loss was flagged\n" }
 
@@ -23,4 +32,17 @@ fn row(river: River, line: Line) -> Text {
   missing = Volume { liters: line.missing.liters, tolerance: line.tolerance }
   details = "{stretch_text(river, line.stretch, line.bottom)}: {discrepancy_text(missing)}"
   counted_line(hours, line.missing.hour_count, verdict_word(:loss), details)
+}
+
+fn not_checked(river: River, every_logbook: Upstream) -> Text {
+  var rows = ""
+  for gauge, hours in unchecked_hours(every_logbook, river.hours) {
+    station = river.sites[gauge].station
+    if station.inflows.is_empty() { continue }  // A headwater has no stretch above it.
+    if never_balanced_row(river, station) is some(line) { rows += line }
+    if hours.is_empty() { continue }
+    rows += counted_line(span(hours), hours.size, "unknown", own_stretch_text(river, station))
+  }
+
+  if rows.is_empty() { "" } else { "\nNot checked\n" + rows }
 }

@@ -19,7 +19,7 @@ data Options {
   file: cli.File?,  // a river file, or the built-in demo if there's none
   seed: Int = 1,    // chooses the meters' errors and the network's luck
   summary: Bool,    // print only the final balances, the releases and the statements
-  losses: Bool,     // print only the flagged losses, worst first
+  losses: Bool,     // print only the flagged losses, worst first, and what wasn't checked
 }
 
 Options is cli.Cli { file as "FILE", seed as "--seed N" }

@@ -841,7 +841,7 @@ test "a loss that a cut link shows twice is listed once" with scenarios {
   expect_losses(river, expected)
 }
 
-test "the list needs no message, and leaves out the hours that have no balance" with scenarios {
+test "the list needs no message, and names the hours that have no balance" with scenarios {
   river = """
     hours 8
     gauge Dam tolerance 0
@@ -862,6 +862,10 @@ test "the list needs no message, and leaves out the hours that have no balance" 
       hours 1-7       LOSS      Dam > Mill: 600 ± 0 L short (in 6 of these hours)
       hours 4-6       LOSS      Mill > Farm: 450 ± 0 L short
     Flagged in all: 1,050 ± 0 L short
+
+    Not checked
+      hour 3          unknown   Dam > Mill
+      hour 7          unknown   Mill > Farm
 
     """
 

@@ -8,10 +8,11 @@ import ./delivery { Delivery, delivery_at, unmeasured_at, without_readings_on }
 import ./gauge { Gauge }
 import ./river { River }
 import ./route { route_from }
-import ./station { Hour, Window }
+import ./station { Window }
 import ./upstream { Upstream }
 import ./wording {
-  counted_line, discrepancy_text, hours_text, range_text, summary_row, verdict_word, with_commas,
+  counted_line, discrepancy_text, hours_text, range_text, span, summary_row, verdict_word,
+  with_commas,
 }
 
 pub fn report(river: River, gauges: [Gauge]) -> Text {
@@ -99,10 +100,4 @@ fn measured_lines(name: Str, hours: Window, delivery: Delivery) -> Text {
   }
 
   text
-}
-
-fn span(hours: [Hour]) -> Window {
-  require not hours.is_empty()
-
-  Window { first: hours[0], last: hours[hours.size - 1] }
 }

@@ -48,7 +48,12 @@ pub spec fn Station.is_fed_by(self, gauge: Int) -> Bool {
 }
 
 // The first hour whose water all passed the upstream neighbors after they were switched on.
-pub fn Station.first_balanced_hour(self) -> Hour { @inflows.map(each => each.travel).max() else 0 }
+pub fn Station.first_balanced_hour(self) -> Hour {
+  claim every inflow in @inflows { inflow.travel <= result }
+  claim @inflows.is_empty() or any inflow in @inflows { inflow.travel == result }
+
+  @inflows.map(each => each.travel).max() else 0
+}
 
 test "rates count in their first and last hours, and overlapping ones add up" {
   rates = [

@@ -12,6 +12,7 @@ pub spec fn heard(known: Upstream, gauge: Size, hour: Int) -> Volume? {
 // Whether every branch above a station leads, through described stations, to a reading.
 pub spec fn is_traced(known: Upstream, station: Station, hour: Int) -> Bool {
   decreases (station.id, 0)
+  claim if result { hour >= 0 }
 
   station.inflows.size > 0
     and every inflow in station.inflows { is_traced_at(known, inflow.from, hour - inflow.travel) }
@@ -19,6 +20,7 @@ pub spec fn is_traced(known: Upstream, station: Station, hour: Int) -> Bool {
 
 pub spec fn is_traced_at(known: Upstream, gauge: Size, hour: Int) -> Bool {
   decreases (gauge, 1)
+  claim if result { hour >= 0 }
 
   if heard(known, gauge, hour) is not none { return true }
   known.stations.get(gauge) is some(silent) and is_traced(known, silent, hour)

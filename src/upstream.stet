@@ -94,6 +94,7 @@ pub fn Upstream.passing(self, gauge: GaugeId, hour: Hour) -> Account? {
       and account.bridged == silent_among(self, passages_at(self, gauge, hour))
   }
 
+  if hour < 0 { return none }  // No gauge from here up had been switched on.
   if @reading(gauge, hour) is some(volume) { return Account { inflow: volume, sources: [gauge] } }
 
   var account = try @arriving(try @stations.get(gauge), hour)

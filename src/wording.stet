@@ -2,7 +2,7 @@
 import ./balance { Liters, Verdict, Volume }
 import ./finding { Finding, Stretch }
 import ./river { River }
-import ./station { GaugeId, Window }
+import ./station { GaugeId, Hour, Station, Window }
 
 pub fn with_commas(liters: Liters) -> Text {
   if liters < 0 { return "-" + with_commas(-liters) }
@@ -33,6 +33,13 @@ pub fn counted_line(hours: Window, count: Size, verdict: Str, details: Str) -> T
   summary_row(hours_text(hours), verdict, details + note)
 }
 
+// From the first of these hours to the last. They have to be in order.
+pub fn span(hours: [Hour]) -> Window {
+  require not hours.is_empty()
+
+  Window { first: hours[0], last: hours[hours.size - 1] }
+}
+
 pub table verdict_word(verdict: Verdict) -> Str {
   :balanced => "balanced"
   :loss     => "LOSS"
@@ -55,8 +62,21 @@ pub fn stretch_text(river: River, stretch: Stretch, bottom: GaugeId) -> Text {
   "{ends}, spanning {names(river, stretch.bridged, " and ")}"
 }
 
+// Names the stretch from a station's upstream neighbors down to it.
+pub fn own_stretch_text(river: River, station: Station) -> Text {
+  ends_text(river, station.inflows.map(inflow => inflow.from), station.id)
+}
+
+// The row for a stretch whose first balance would come after the run, or none for any other.
+pub fn never_balanced_row(river: River, station: Station) -> Text? {
+  first = station.first_balanced_hour()
+  if station.inflows.is_empty() or first < river.hours { return none }
+  details = "{own_stretch_text(river, station)}: the run ends before its first balance"
+  summary_row("from hour {first}", "unknown", details)
+}
+
 // Names a stretch by the gauges at its top and its bottom.
-pub fn ends_text(river: River, sources: [GaugeId], bottom: GaugeId) -> Text {
+fn ends_text(river: River, sources: [GaugeId], bottom: GaugeId) -> Text {
   "{names(river, sources, " + ")} > {river.sites[bottom].name}"
 }
 

@@ -21,5 +21,14 @@ awk 'BEGIN {
 # With every meter off but the first and the last, one stretch has all the losses.
 awk 'BEGIN { for (i = 1; i < 99; i++) print "meter-off G" i }' >> year.river
 "$PROGRAM" year.river --losses > out
-test "$(wc -l < out)" -eq 3
 grep -q 'hours 99-8759 .* G0 > G99, spanning G1 and .* and G98: 42,871,950 ± 0 L short$' out
+
+# That leaves out the water that passed G0 before the run, or reaches G99 after it.
+sed 1,3d out > unchecked
+awk 'BEGIN {
+  print "\nNot checked\n  hours 8662-8759 unknown   G0 > G1"
+  for (i = 2; i < 99; i++) {
+    printf "  hours 1-8759    unknown   G%d > G%d (in 98 of these hours)\n", i - 1, i
+  }
+  print "  hours 1-98      unknown   G98 > G99"
+}' | diff - unchecked
