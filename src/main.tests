@@ -117,6 +117,70 @@ test "a theft is flagged days after an outage, below two failing meters" with sc
   })
 }
 
+test "withdrawals add up, in any order and however they overlap" with scenarios {
+  river = """
+    hours 8
+    gauge Dam tolerance 0
+    gauge Mill tolerance 0 from Dam 1
+    gauge Farm tolerance 0 from Mill 1
+    flow Dam 1000
+    withdraw Mill 30 hours 5
+    withdraw Mill 10 hours 2
+    withdraw Mill 10 hours 2
+    withdraw Mill 100 hours 2-5
+    withdraw Farm 7
+    withdraw Farm 200 hours 5-
+    release Dam 500 hours 1-4
+    leak Farm 50 hours 4
+    """
+
+  expected = """
+    Final balances
+      hours 1-7       balanced  Dam > Mill: 0 ± 0 L short
+      hours 1-3       balanced  Mill > Farm: 0 ± 0 L short
+      hour 4          LOSS      Mill > Farm: 50 ± 0 L short
+      hours 5-7       balanced  Mill > Farm: 0 ± 0 L short
+
+    Release of 500 L an hour from Dam, hours 1-4
+      hours 2-5       balanced  Mill should get 5,550 ± 0 L in all, and is 0 ± 0 L short
+      hours 3-6       LOSS      Farm should get 5,122 ± 0 L in all, and is 50 ± 0 L short
+
+    Messages: 34 sent, 0 repeated, 0 lost
+
+    """
+
+  expect_summary(river, expected)
+}
+
+test "a radio's outages may be in any order, and may overlap" with scenarios {
+  river = """
+    hours 8
+    gauge Dam tolerance 0
+    gauge Mill tolerance 0 from Dam 1
+    gauge Farm tolerance 0 from Mill 1
+    flow Dam 1000
+    radio-off Mill hours 6
+    radio-off Mill hours 2-5
+    radio-off Mill hours 3
+    radio-off Mill hours 3
+    radio-off Farm hours 7-10
+    leak Mill 500 hours 3-4
+    """
+
+  expected = """
+    Final balances
+      hours 1-2       balanced  Dam > Mill: 0 ± 0 L short
+      hours 3-4       LOSS      Dam > Mill: 1,000 ± 0 L short
+      hours 5-7       balanced  Dam > Mill: 0 ± 0 L short
+      hours 1-7       balanced  Mill > Farm: 0 ± 0 L short
+
+    Messages: 33 sent, 0 repeated, 15 lost
+
+    """
+
+  expect_summary(river, expected)
+}
+
 test "the largest volumes add up exactly, and keep the columns straight" with scenarios {
   most = 1 << 56
   river = """
