@@ -1,5 +1,6 @@
 // The simulated radio network, which loses, delays, repeats and reorders messages.
 import random
+import ./hour_set { HourSet }
 import ./messages { Message }
 import ./station { GaugeId, Hour, Window }
 
@@ -16,24 +17,22 @@ pub data Faults {
   outages: List<(Outage, Window)> = [],
 }
 
-fn Outage.blocks(self, message: Message) -> Bool {
-  ends = [message.from, message.to]
-  match self {
-    :radio(gauge) => ends.has(gauge)
-    :link(one, other) => ends.has(one) and ends.has(other)
-  }
-}
-
 pub data Traffic { sent: Int = 0, lost: Int = 0, repeated: Int = 0 }
 
 pub type Network {
   faults: Faults,
+  hours_out: Map<Outage, HourSet>,
   rng: random.Rng,
   in_flight: Map<Hour, List<Message>> = Map(),  // by the hour of arrival
   pub readonly traffic: Traffic = Traffic {},
 }
 
-pub fn Network.new(take faults: Faults, take rng: random.Rng) -> Network { Network { faults, rng } }
+pub fn Network.new(take faults: Faults, take rng: random.Rng) -> Network {
+  var windows = Map<Outage, List<Window>>(), hours_out = Map<Outage, HourSet>()
+  for (outage, hours) in faults.outages { windows.get_or_insert(outage, []).push(hours) }
+  for outage, own in windows { hours_out[outage] = HourSet.of(own) }
+  Network { faults, hours_out, rng }
+}
 
 pub fn Network.send(edit self, message: Message, now: Hour) {
   @traffic.sent += 1
@@ -68,5 +67,7 @@ fn Network.launch(edit self, take message: Message, now: Hour) {
 fn Network.happens(edit self, chance: Percent) -> Bool { @rng.below(100) < chance }
 
 fn Network.is_blocked(self, message: Message, now: Hour) -> Bool {
-  @faults.outages.any(((outage, hours)) => hours.has(now) and outage.blocks(message))
+  (from, to) = (message.from, message.to)
+  blocking: [Outage; 4] = [:radio(from), :radio(to), :link(from, to), :link(to, from)]
+  blocking.any(outage => @hours_out.get(outage) is some(hours) and hours.has(now))
 }

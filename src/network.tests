@@ -1,3 +1,4 @@
+import ./made_up { made_up_faults, run_hours }
 import ./messages { Request }
 
 fn note(from: GaugeId, to: GaugeId) -> Message {
@@ -66,4 +67,21 @@ test "0% is never, and 100% is always" {
   var network = Network(Faults { drop }, random.new(1))
   for _ in 0..1000 { network.send(note(0, 1), 0) }
   expect network.traffic == Traffic { sent: 1000, lost }
+}
+
+test "a message is blocked by just the outages of its own radios and its own link" (seed: Int) {
+  var rng = random.new(seed)
+  outages = made_up_faults(3, edit rng).outages + made_up_faults(3, edit rng).outages
+  network = Network(Faults { outages }, rng)
+  (from, to) = each((0, 1), (2, 1))
+  for now in 0..=run_hours {
+    is_out = outages.any(
+      ((outage, hours)) => hours.has(now) and match outage {
+        :radio(gauge) => gauge == from or gauge == to
+        :link(one, other) => [one, other].sorted() == [from, to].sorted()
+      }
+    )
+
+    expect network.is_blocked(note(from, to), now) == is_out
+  }
 }

@@ -2,6 +2,7 @@
 // any of this but its own station and its own readings.
 import random
 import ./balance { Liters }
+import ./hour_set { HourSet }
 import ./station { GaugeId, Hour, Rate, Station, Window, total_in_hour }
 
 // A gauge, and what happens in the stretch just above it.
@@ -68,16 +69,26 @@ fn Site.outflow(self, above: [Hydrograph], hour: Hour) -> Liters {
   liters
 }
 
+pub data Meter { tolerance: Size, off: HourSet }
+
+pub fn Site.meter(self) -> Meter {
+  claim result.tolerance == @station.tolerance
+  claim every hour: Int {
+    result.off.covers(hour) == any window in @meter_off { window.first <= hour <= window.last }
+  }
+
+  Meter { tolerance: @station.tolerance, off: HourSet.of(@meter_off) }
+}
+
 // What the meter shows when `actual` liters pass: anything within its tolerance that isn't
 // negative.
-pub fn Site.read_meter(self, hour: Hour, actual: Liters, edit noise: random.Rng) -> Liters? {
+pub fn Meter.reading(self, hour: Hour, actual: Liters, edit noise: random.Rng) -> Liters? {
   require actual >= 0
-  claim if result is some(shown) { shown >= 0 and (shown - actual).abs() <= @station.tolerance }
-  claim (result is none) == any window in @meter_off { window.first <= hour <= window.last }
+  claim if result is some(shown) { shown >= 0 and (shown - actual).abs() <= @tolerance }
+  claim (result is none) == @off.covers(hour)
 
   // The error is drawn even if the meter is off, so that a fault changes no other reading.
-  tolerance = @station.tolerance
-  error = noise.between(-Int(min(actual, i128(tolerance))), tolerance)
-  if @meter_off.any(window => window.has(hour)) { return none }
+  error = noise.between(-Int(min(actual, i128(@tolerance))), @tolerance)
+  if @off.has(hour) { return none }
   actual + error
 }

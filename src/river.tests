@@ -33,9 +33,9 @@ expect confluence(111).true_flows() fails RunsDry { gauge: 2, hour: 4 }
 test "a meter uses the whole of its tolerance, but never reads below zero" {
   var noise = random.new(1)
   site = Site { ..headwater(0, 0), meter_off: [Window { first: 3, last: 3 }] }
-  shown = List.filled_by(100, _ => site.read_meter(0, 1, edit noise) else panic("it's on"))
+  shown = List.filled_by(100, _ => site.meter().reading(0, 1, edit noise) else panic("it's on"))
   expect Set.of(shown).into_list().sorted() == [0, 1, 2, 3]
-  expect site.read_meter(3, 1, edit noise) is none
+  expect site.meter().reading(3, 1, edit noise) is none
 }
 
 // Follows every drop back to where it entered the river.

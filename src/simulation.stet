@@ -3,7 +3,7 @@ import random
 import ./finding { Posting }
 import ./gauge { Gauge }
 import ./network { Faults, Network }
-import ./river { Hydrograph, River }
+import ./river { Hydrograph, Meter, River }
 import ./station { Hour }
 
 pub data Scenario {
@@ -16,6 +16,7 @@ pub data Scenario {
 pub type Simulation {
   river: River,
   flows: List<Hydrograph>,
+  meters: List<Meter>,
   noise: random.Rng,
   end: Hour,
   pub readonly now: Hour = -1,
@@ -30,6 +31,7 @@ pub fn Simulation.new(scenario: Scenario, seed: Int) -> Simulation {
   Simulation {
     river,
     flows: river.true_flows(),
+    meters: river.sites.map(site => site.meter()),
     noise: random.stream(seed, 0),
     end: Int(river.hours) + scenario.patience + scenario.linger,
     gauges: river.sites.map(site => Gauge(site.station, scenario.patience)),
@@ -69,7 +71,7 @@ pub fn Simulation.finish_without_radios(edit self) {
 }
 
 fn Simulation.read_meters(edit self) {
-  for id, site in @river.sites {
-    @gauges[id].measure(site.read_meter(@now, @flows[id].at(@now), edit @noise))
+  for id, meter in @meters {
+    @gauges[id].measure(meter.reading(@now, @flows[id].at(@now), edit @noise))
   }
 }
