@@ -68,7 +68,7 @@ spec fn share(known: Upstream, column: Column, passage: Passage) -> Int {
 
   silent = known.stations.get(passage.gauge) else return 0
   if column is :withdrawn {
-    silent.withdrawals.sum(rate => rate.liters_in(passage.hour))
+    silent.withdrawals.rates.sum(rate => rate.liters_in(passage.hour))
   } else {
     0
   }
@@ -86,7 +86,7 @@ pub proof fn figures_come_from_the_named_gauges(
       and balance.inflow.tolerance == met.sum(each => share(known, :tolerance, each))
       and balance.withdrawn
         == met.sum(each => share(known, :withdrawn, each))
-          + station.withdrawals.sum(rate => rate.liters_in(hour))
+          + station.withdrawals.rates.sum(rate => rate.liters_in(hour))
   }
 
   shares_add_up(known, :inflow, station, hour, station.inflows.size)

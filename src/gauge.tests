@@ -18,7 +18,7 @@ fn Line.new() -> Line {
   Line {
     gauges: List.filled_by(3, id => {
       inflows: List<Inflow> = if id == dam { [] } else { [Inflow { from: id - 1, travel: 1 }] }
-      Gauge(Station { id, tolerance: 5, inflows, withdrawals: [] }, 2)
+      Gauge(Station { id, tolerance: 5, inflows }, 2)
     }),
   }
 }
@@ -130,10 +130,7 @@ test "a gauge with no reading says so at once, and balances nothing" {
 }
 
 test "each gauge above a silent one gets its own time to answer" {
-  var gauge = Gauge(
-    Station { id: 3, tolerance: 0, inflows: [Inflow { from: 2, travel: 0 }], withdrawals: [] },
-    2,
-  )
+  var gauge = Gauge(Station { id: 3, tolerance: 0, inflows: [Inflow { from: 2, travel: 0 }] }, 2)
   for above in reverse Line().gauges {
     gauge.learn(Reply { stations: [above.station], readings: [] })
   }
@@ -167,10 +164,7 @@ test "a gauge stops asking past a gap once it has the reading that bridges it" {
 
 // A gauge in between wouldn't have such an hour to pass on, and the later ones would never come.
 test "a gauge doesn't ask past a gap that a nearer gauge's reading covers" {
-  var gauge = Gauge(
-    Station { id: 3, tolerance: 0, inflows: [Inflow { from: weir, travel: 0 }], withdrawals: [] },
-    2,
-  )
+  var gauge = Gauge(Station { id: 3, tolerance: 0, inflows: [Inflow { from: weir, travel: 0 }] }, 2)
   for _ in 0..8 { gauge.measure(100) }
 
   // The water of the mill's first gap was measured at the weir, and that of its second wasn't.

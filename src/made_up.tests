@@ -3,6 +3,7 @@ import random
 import ./model { Model }
 import ./network { Faults, Outage }
 import ./river { River, Site }
+import ./schedule { Schedule }
 import ./simulation { Scenario, Simulation }
 import ./station { GaugeId, Hour, Inflow, Rate, Station, Window, all_hours }
 
@@ -40,14 +41,14 @@ pub fn made_up_river(edit rng: random.Rng) -> River {
   }
 
   sites = List.filled_by(count, id => {
-    station = Station { id, tolerance: rng.below(20), inflows: inflows[id], withdrawals: [] }
+    station = Station { id, tolerance: rng.below(20), inflows: inflows[id] }
     var site = Site { name: "G{id}", station }
     if rng.below(2) == 0 { site.meter_off = made_up_windows(edit rng) }
     if station.inflows.is_empty() {
       site.flows = [Rate { liters: 5000 + rng.below(5000), hours: all_hours }]
       site.releases = made_up_rates(edit rng)
     } else {
-      site.station.withdrawals = made_up_rates(edit rng)
+      site.station.withdrawals = Schedule.of(made_up_rates(edit rng), run_hours)
       site.leaks = made_up_rates(edit rng)
       if rng.below(3) == 0 { site.flows = made_up_rates(edit rng) }
     }
@@ -135,7 +136,7 @@ pub fn file_of(scenario: Scenario) -> Text {
     text += "\n"
     text += lines_of("flow {site.name}", site.flows)
     text += lines_of("release {site.name}", site.releases)
-    text += lines_of("withdraw {site.name}", site.station.withdrawals)
+    text += lines_of("withdraw {site.name}", site.station.withdrawals.rates.value)
     text += lines_of("leak {site.name}", site.leaks)
     for hours in site.meter_off { text += line_of("meter-off {site.name}", hours) }
   }

@@ -43,7 +43,7 @@ pub fn Model.tally(
 
     if site.station.inflows.is_empty() { return none }
     if id != bottom { tally.bridged.insert(0, id) }
-    tally.withdrawn += liters_in(site.station.withdrawals, at)
+    tally.withdrawn += liters_in(site.station.withdrawals.rates.value, at)
     tally.leaked += liters_in(site.leaks, at) - liters_in(site.flows, at)
     for inflow in site.station.inflows { passed_at[inflow.from] = at - inflow.travel }
   }

@@ -3,7 +3,8 @@
 import random
 import ./balance { Liters }
 import ./hour_set { HourSet }
-import ./station { GaugeId, Hour, Rate, Station, Window, total_in_hour }
+import ./schedule { Schedule }
+import ./station { GaugeId, Hour, Rate, Station, Window }
 
 // A gauge, and what happens in the stretch just above it.
 pub data Site {
@@ -53,18 +54,26 @@ pub fn Hydrograph.at(self, hour: Hour) -> Liters {
 pub fn River.true_flows(self) -> List<Hydrograph> {
   var flows = List<Hydrograph>()
   for site in @sites {
-    before = site.outflow(flows, -1)
-    hourly = List.filled_by(@hours, hour => site.outflow(flows, hour))
+    entering = Schedule.of(site.flows + site.releases, @hours)
+    leaking = Schedule.of(site.leaks, @hours)
+    before = site.outflow(flows, entering, leaking, -1)
+    hourly = List.filled_by(@hours, hour => site.outflow(flows, entering, leaking, hour))
     flows.push(Hydrograph { before, hourly })
   }
 
   flows
 }
 
-fn Site.outflow(self, above: [Hydrograph], hour: Hour) -> Liters {
-  var liters = total_in_hour(@flows, hour) + total_in_hour(@releases, hour)
+fn Site.outflow(
+  self,
+  above: [Hydrograph],
+  entering: Schedule,
+  leaking: Schedule,
+  hour: Hour,
+) -> Liters {
+  var liters = entering.total_in(hour)
   for inflow in @station.inflows { liters += above[inflow.from].at(hour - inflow.travel) }
-  liters -= total_in_hour(@station.withdrawals, hour) + total_in_hour(@leaks, hour)
+  liters -= @station.withdrawals.total_in(hour) + leaking.total_in(hour)
   if liters < 0 { fail RunsDry { gauge: @station.id, hour } }
   liters
 }

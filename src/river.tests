@@ -6,7 +6,7 @@ fn during(first: Hour, last: Hour, liters: Size) -> List<Rate> {
 }
 
 fn headwater(id: GaugeId, liters: Size) -> Site {
-  station = Station { id, tolerance: 2, inflows: [], withdrawals: [] }
+  station = Station { id, tolerance: 2, inflows: [] }
   Site { name: "head", station, flows: [Rate { liters, hours: all_hours }] }
 }
 
@@ -15,7 +15,7 @@ fn confluence(leak: Size) -> River {
     id: 2,
     tolerance: 0,
     inflows: [Inflow { from: 0, travel: 2 }, Inflow { from: 1, travel: 0 }],
-    withdrawals: during(1, 1, 7),
+    withdrawals: Schedule.of(during(1, 1, 7), 5),
   }
 
   dam = Site { ..headwater(0, 100), releases: during(1, 1, 500) }
@@ -45,7 +45,7 @@ fn passing(river: River, gauge: GaugeId, hour: Hour) -> Int {
   for inflow in site.station.inflows { liters += passing(river, inflow.from, hour - inflow.travel) }
   for (rates, sign) in [
     (site.flows + site.releases, 1),
-    (site.station.withdrawals + site.leaks, -1),
+    (site.station.withdrawals.rates.value + site.leaks, -1),
   ] {
     for rate in rates {
       is_on = if hour < 0 {

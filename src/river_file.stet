@@ -2,6 +2,7 @@
 import ./network { Percent }
 import ./river { Order, River, Site }
 import ./route { route_from }
+import ./schedule { Schedule }
 import ./simulation { Scenario }
 import ./station { GaugeId, Inflow, Rate, Station, Window, all_hours }
 
@@ -13,8 +14,9 @@ type Mistake { message: Text }
 type Parser {
   scenario: Scenario = Scenario { river: River { hours: 0, sites: [] } },
   ids: Map<Text, GaugeId> = Map(),
-  has_outlet: Set<GaugeId> = Set(),  // gauges that already flow into another
-  settings: Set<Text> = Set(),       // those that have been set so far
+  has_outlet: Set<GaugeId> = Set(),               // gauges that already flow into another
+  settings: Set<Text> = Set(),                    // those that have been set so far
+  withdrawals: Map<GaugeId, List<Rate>> = Map(),  // the stations get these at the end
 }
   claim @scenario.river.never_forks()
   claim every site in @scenario.river.sites {
@@ -40,6 +42,11 @@ pub fn parse(text: Str) -> Scenario {
     fail BadFile { line: none, message: "there's no stretch, since no gauge has a `from`" }
   }
 
+  hours = parser.scenario.river.hours
+  for gauge, rates in parser.withdrawals {
+    parser.scenario.river.sites[gauge].station.withdrawals = Schedule.of(rates, hours)
+  }
+
   parser.scenario
 }
 
@@ -56,7 +63,8 @@ fn Parser.read_line(edit self, words: [Str]) {
     ["flow", name, liters, ..] => @site(name).flows.push(parse_rate(liters, words[3..]))
     ["release", name, liters, ..] => @headwater(name).releases.push(parse_rate(liters, words[3..]))
     ["withdraw", name, liters, ..] => {
-      @stretch(name).station.withdrawals.push(parse_rate(liters, words[3..]))
+      gauge = @stretch(name).station.id
+      @withdrawals.get_or_insert(gauge, []).push(parse_rate(liters, words[3..]))
     }
     ["order", buyer, liters, "from", dam, "to", gauge, "hours", _] => {
       @add_order(buyer, dam, gauge, parse_rate(liters, words[7..]))
@@ -124,10 +132,7 @@ fn Parser.add_gauge(edit self, name: Str, tolerance: Size, sources: [Str]) {
 
   id = @scenario.river.sites.size
   @ids[name] = id
-  @scenario.river.sites.push(Site {
-    name,
-    station: Station { id, tolerance, inflows, withdrawals: [] },
-  })
+  @scenario.river.sites.push(Site { name, station: Station { id, tolerance, inflows } })
 }
 
 fn Parser.add_order(edit self, buyer: Str, from: Str, to: Str, pumped: Rate) {
@@ -151,7 +156,7 @@ fn Parser.add_order(edit self, buyer: Str, from: Str, to: Str, pumped: Rate) {
 
   liters = pumped.liters
   @site(from).flows.push(Rate { liters, hours: leaving })
-  @site(to).station.withdrawals.push(pumped)
+  @withdrawals.get_or_insert(gauge, []).push(pumped)
   @scenario.river.orders.push(Order { buyer, liters, dam, gauge, travel, leaving })
 }
 

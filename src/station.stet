@@ -1,5 +1,5 @@
 // All that a gauge knows when it's switched on.
-import ./balance { Liters }
+import ./schedule { Schedule }
 
 pub type GaugeId = Size
 
@@ -16,18 +16,6 @@ pub fn Window.has(self, hour: Hour) -> Bool { @first <= hour <= @last }
 // So many liters in each hour of a window.
 pub data Rate { liters: Size, hours: Window }
 
-pub fn total_in_hour(rates: [Rate], hour: Hour) -> Liters {
-  // Each rate that's in force counts once, and no other counts at all.
-  claim result == rates.sum(rate => rate.liters_in(hour))
-
-  var total: Liters = 0
-  for rate in rates {
-    if rate.hours.has(hour) { total += rate.liters }
-  }
-
-  total
-}
-
 pub spec fn Rate.liters_in(self, hour: Int) -> Int {
   if @hours.first <= hour and hour <= @hours.last { @liters } else { 0 }
 }
@@ -40,7 +28,7 @@ pub data Station {
   id: GaugeId,
   tolerance: Size,  // the most that one reading can be off, in liters
   inflows: List<Inflow>,
-  withdrawals: List<Rate>,  // declared for the stretch just above this gauge
+  withdrawals: Schedule = Schedule.of([], 0),  // declared for the stretch just above this gauge
 } where every inflow in inflows { inflow.from < id }
 
 pub spec fn Station.is_fed_by(self, gauge: Int) -> Bool {
@@ -53,15 +41,4 @@ pub fn Station.first_balanced_hour(self) -> Hour {
   claim @inflows.is_empty() or any inflow in @inflows { inflow.travel == result }
 
   @inflows.map(each => each.travel).max() else 0
-}
-
-test "rates count in their first and last hours, and overlapping ones add up" {
-  rates = [
-    Rate { liters: 5, hours: Window { first: 2, last: 3 } },
-    Rate { liters: 70, hours: Window { first: 3, last: 4 } },
-    Rate { liters: 100, hours: all_hours },
-  ]
-
-  expect [-1, 1, 2, 3, 4, 5].map(hour => total_in_hour(rates, hour))
-    == [100, 100, 105, 175, 170, 100]
 }

@@ -46,7 +46,7 @@ pub spec fn total_with(
 
   if not 0 < count <= station.inflows.size {
     return if column is :withdrawn {
-      station.withdrawals.sum(rate => rate.liters_in(hour))
+      station.withdrawals.rates.sum(rate => rate.liters_in(hour))
     } else {
       0
     }

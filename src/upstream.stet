@@ -4,7 +4,7 @@
 // when a message arrives, so a repeated or late message can't count twice.
 import ./balance { Liters, Volume }
 import ./logbook { Excerpt }
-import ./station { GaugeId, Hour, Station, total_in_hour }
+import ./station { GaugeId, Hour, Station }
 import ./stretch_rules {
   heard, is_traced, is_traced_at, passages, passages_at, passages_with, silent_among, sources_among,
   total_above, total_at, total_with,
@@ -65,10 +65,7 @@ pub fn Upstream.arriving(self, station: Station, hour: Hour) -> Account? {
 
   if station.inflows.is_empty() { return none }
 
-  var account = Account {
-    inflow: Volume.zero(),
-    withdrawn: total_in_hour(station.withdrawals, hour),
-  }
+  var account = Account { inflow: Volume.zero(), withdrawn: station.withdrawals.total_in(hour) }
 
   for done, inflow in station.inflows {
     invariant account.inflow.liters == total_with(self, :inflow, station, hour, done)
