@@ -350,3 +350,27 @@ test "on a good network, a gauge copies from beyond its neighbors only what it b
     }
   }
 }
+
+// If it didn't, an hour's work would grow with the cube of the river's length.
+test "a gauge puts each want to only a few others, however many meters are off" (seed: Int) {
+  var rng = random.new(seed)
+  var file = "hours 60\npatience {rng.below(4)}\ndrop {rng.below(15)}%\ndelay {rng.below(2)}\n"
+  file += "gauge G0 tolerance 0\n"
+  for id in 1..25 {
+    file += "gauge G{id} tolerance 0 from G{id - 1} {rng.below(2)}\n"
+    file += "meter-off G{id} hours {rng.below(10)}-{rng.between(40, 60)}\n"
+  }
+
+  var run = Simulation(river_file.parse(file), seed), sent = 0, different = 0
+  while run.step() is not none {
+    var mouth = copy run.gauges[24], wants = List<Want>()
+    for message in mouth.requests(run.now + 1) {
+      if message.body is :request(request) { wants.extend(request.readings) }
+    }
+
+    sent += wants.size
+    different += Set.of(wants).size
+  }
+
+  expect 0 < sent <= 5 * different
+}
