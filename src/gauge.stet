@@ -4,10 +4,19 @@ import ./finding { Finding, Posting, find }
 import ./logbook { Excerpt, Logbook }
 import ./messages { Message, Reply, Request, Want }
 import ./station { GaugeId, Hour, Inflow, Station, all_hours }
+import ./transcript { Transcript }
 import ./upstream { Upstream }
 
 // A gauge has been asked, ever since an hour, for its readings up to the hour `needed`.
 type Wait { since: Hour, needed: Hour }
+
+// Where an upstream gauge is, and how far the asking for its readings has got.
+type Lead {
+  outlet: GaugeId,        // the next gauge down from it
+  travel: Hour,           // the whole travel time from it
+  wanted_from: Hour = 0,  // no earlier hour of its own is still needed
+  bridged_to: Hour = -1,  // its gaps up to this hour need nothing more from above
+}
 
 pub type Gauge {
   pub readonly station: Station,
@@ -15,10 +24,8 @@ pub type Gauge {
   pub readonly logbook: Logbook = Logbook(),
   upstream: Upstream = Upstream(),
   undescribed: Set<GaugeId> = Set(),  // upstream gauges that are only known by their ids so far
-  travel: Map<GaugeId, Hour> = Map(),  // the whole travel time from each upstream gauge
-  outlet: Map<GaugeId, GaugeId> = Map(),  // the next gauge down from each upstream gauge
+  leads: Map<GaugeId, Lead> = Map(),  // for each upstream gauge that has come to light
   asking: Map<GaugeId, Wait> = Map(),  // for each gauge whose readings are being asked for
-  wanted_from: Map<GaugeId, Hour> = Map(),  // no earlier hour of that gauge is still needed
   stale: Set<Hour> = Set(),  // hours whose findings have to be worked out again
   pub readonly ledger: Map<Hour, Finding> = Map(),  // the latest finding posted for each hour
 }
@@ -44,14 +51,33 @@ pub fn Gauge.measure(edit self, reading: Liters?) {
 }
 
 // One hour's requests, as they're being put together.
-type Round { now: Hour, outbox: List<Message> = [], asking: Map<GaugeId, Wait> = Map() }
+type Round {
+  now: Hour,
+  outbox: List<Message> = [],
+  wants: List<Want> = [],
+  asking: Map<GaugeId, Wait> = Map(),
+}
+
+// How things stand below a gauge that may be asked for readings. The hours are that gauge's.
+data Demand {
+  needed: Hour,         // the last hour that a balance is waiting for
+  overdue: Hour,        // the last hour that should have come by now
+  measured: Hour = -1,  // no gauge in between has measured the water of any later hour
+  relays: Size = 0,     // the gauges in between that have gaps, but are answering
+}
+
+// Beyond a few failed meters, asking every gauge in between would cost the cube of their number.
+fn Demand.is_far(self) -> Bool { @relays > 5 }
+
+// A want is put to its own gauge and those below it: to all of them, unless there's a limit.
+data Spread { want: Want, gauges_left: Int? }
 
 // Returns this hour's requests. The neighbors are asked for all that they've measured so far, but
 // a reading isn't overdue until its water has arrived here and the gauge's patience has run out.
 pub fn Gauge.requests(edit self, now: Hour) -> List<Message> {
   var round = Round { now }
   needed = @logbook.entries.size - 1
-  for inflow in @station.inflows {
+  for inflow in copy @station.inflows {
     want = Want {
       gauge: inflow.from,
       first: @upstream.next_hour(inflow.from),
@@ -59,7 +85,7 @@ pub fn Gauge.requests(edit self, now: Hour) -> List<Message> {
     }
 
     overdue = min(needed, now - inflow.travel - @patience)
-    for asked in @ask(want, needed, overdue, edit round) { @wanted_from[asked.gauge] = asked.first }
+    _ = @ask(want, Demand { needed, overdue }, edit round)
   }
 
   // The gauges in between may never get a description, so its own gauge is asked for it too.
@@ -73,55 +99,111 @@ pub fn Gauge.requests(edit self, now: Hour) -> List<Message> {
   take round.outbox
 }
 
-// Asks for readings if the first is no later than the hour `needed`, and asks the gauges above too
-// if theirs is silent about an hour up to `overdue`. Returns all that's wanted from any of them.
-fn Gauge.ask(self, want: Want, needed: Hour, overdue: Hour, edit round: Round) -> List<Want> {
-  var readings = List<Want>()
+// Asks for readings if the first is needed, and asks the gauges above too if theirs is silent.
+// Returns the wants that spread to the next gauge down.
+fn Gauge.ask(edit self, want: Want, demand: Demand, edit round: Round) -> List<Spread> {
   gauge = want.gauge
-  wait = if @asking.get(gauge) is some(unmet) and want.first <= unmet.needed {
-    unmet
-  } else {
-    Wait { since: round.now, needed }
-  }
-
-  if want.first <= needed {
-    readings.push(want)
-    round.asking[gauge] = wait
-  }
-
-  // A gauge that has only just been asked isn't silent, however old the hour is. Otherwise one
-  // silent neighbor would send requests all the way up the river.
-  is_unheard = want.first <= overdue and round.now - wait.since >= @patience
-  last_silent = if is_unheard { overdue } else { @upstream.logbooks.get(gauge)?.last_gap() }
-  if last_silent is some(hour) and @upstream.stations.get(gauge) is some(silent) {
-    for inflow in silent.inflows {
-      above = min(hour, needed) - inflow.travel
-
-      // Nothing past a gap is wanted, since gaps in that would lead further up the river too.
-      last = if is_unheard { want.last - inflow.travel } else { above }
-      bridge = Want { gauge: inflow.from, first: @first_to_bridge(want, inflow), last }
-      readings.append(@ask(bridge, above, above, edit round))
+  @leads[gauge].wanted_from = want.first
+  first_want = round.wants.size
+  var waited = 0, spreading = List<Spread>()
+  if want.first <= demand.needed {
+    wait = if @asking.get(gauge) is some(unmet) and want.first <= unmet.needed {
+      unmet
+    } else {
+      Wait { since: round.now, needed: demand.needed }
     }
+
+    round.wants.push(want)
+    round.asking[gauge] = wait
+    waited = round.now - wait.since
+
+    // A far want spreads to one more gauge for each hour that it has gone unmet.
+    gauges_left: Int? = if demand.is_far() { waited } else { none }
+    if gauges_left != 0 { spreading.push(Spread { want, gauges_left }) }
   }
 
-  if not readings.is_empty() or not @undescribed.is_empty() {
+  spreading.append(@ask_above(want, demand, waited, edit round))
+
+  // As far as the first gauge that answers, each is asked for everything.
+  readings: List<Want> = if demand.relays == 0 {
+    round.wants[first_want..]
+  } else {
+    spreading.map(each => each.want)
+  }
+
+  if not readings.is_empty() or @wants_descriptions(demand) {
     request = Request { stations: @undescribed.keys(), readings }
     round.outbox.push(Message { from: @station.id, to: gauge, body: :request(request) })
   }
 
-  readings
+  if demand.relays == 0 { return [] }
+  for edit each in spreading { each.gauges_left = each.gauges_left.map(count => count - 1) }
+  spreading.retain(each => each.gauges_left != 0)
+  spreading
+}
+
+fn Gauge.wants_descriptions(self, demand: Demand) -> Bool {
+  not @undescribed.is_empty() and not demand.is_far()
+}
+
+// Asks for the readings that bridge over a gauge, in its gaps or because it doesn't answer.
+fn Gauge.ask_above(
+  edit self,
+  want: Want,
+  demand: Demand,
+  waited: Hour,
+  edit round: Round,
+) -> List<Spread> {
+  gauge = want.gauge
+  copied: read Transcript? = @upstream.logbooks.get(gauge)
+  last_gap = copied?.last_gap()
+  measured = max(demand.measured, copied?.last_reading else -1)
+  relays = demand.relays + if last_gap is not none and waited <= @patience { 1 } else { 0 }
+
+  // A gauge that has only just been asked isn't silent, however old the hour is. Otherwise one
+  // silent neighbor would send requests all the way up the river.
+  is_unheard = want.first <= demand.overdue and waited >= @patience
+  last_silent = if is_unheard {
+    demand.overdue
+  } else {
+    min(last_gap else return [], demand.needed)
+  }
+
+  if last_silent <= @leads[gauge].bridged_to and not @wants_descriptions(demand) { return [] }
+
+  first_want = round.wants.size
+  var spreading = List<Spread>()
+  inflows = copy (@upstream.stations.get(gauge) else return []).inflows
+  for inflow in inflows {
+    needed = last_silent - inflow.travel
+    above = Demand { needed, overdue: needed, measured: measured - inflow.travel, relays }
+
+    // Nothing past a gap is wanted, since gaps in that would lead further up the river too.
+    last = if is_unheard { want.last - inflow.travel } else { needed }
+    bridge = Want {
+      gauge: inflow.from,
+      first: @first_to_bridge(want, demand.measured, inflow),
+      last,
+    }
+
+    spreading.append(@ask(bridge, above, edit round))
+  }
+
+  if round.wants.size == first_want { @leads[gauge].bridged_to = last_silent }
+  spreading
 }
 
 // The first hour that's still needed of an inflow, to bridge over the gauge below it. That one is
 // only silent in its gaps and in the hours that are wanted of it, so the rest can be skipped.
-fn Gauge.first_to_bridge(self, below: Want, inflow: Inflow) -> Size {
-  next = @upstream.next_hour(inflow.from)
+fn Gauge.first_to_bridge(self, below: Want, measured: Hour, inflow: Inflow) -> Size {
+  next = @first_lacking(inflow.from)
   var first = below.first
   if @upstream.logbooks.get(below.gauge) is some(copied) {
     gaps = copied.gaps_from(next + inflow.travel)
 
     // A gauge that passes readings on may have skipped a gap that needs no bridge.
-    if gaps.first_where(gap => not @is_measured_below(below.gauge, gap)) is some(gap) {
+    if gaps.first_where(gap => gap > measured or not @is_measured_below(below.gauge, gap))
+        is some(gap) {
       first = gap
     }
   }
@@ -129,13 +211,19 @@ fn Gauge.first_to_bridge(self, below: Want, inflow: Inflow) -> Size {
   max(next, first - inflow.travel)
 }
 
+// Each earlier hour of this gauge has been copied, or is known not to be needed.
+fn Gauge.first_lacking(self, gauge: GaugeId) -> Hour {
+  max(@upstream.next_hour(gauge), @leads[gauge].wanted_from)
+}
+
 // Whether a nearer gauge has been heard from for the water that passed this one in an hour.
 fn Gauge.is_measured_below(self, gauge: GaugeId, hour: Hour) -> Bool {
-  arrival = hour + @travel[gauge]
-  var nearer = @outlet[gauge]
+  arrival = hour + @leads[gauge].travel
+  var nearer = @leads[gauge].outlet
   while nearer != @station.id {
-    if @upstream.reading(nearer, arrival - @travel[nearer]) is not none { return true }
-    nearer = @outlet[nearer]
+    lead = @leads[nearer]
+    if @upstream.reading(nearer, arrival - lead.travel) is not none { return true }
+    nearer = lead.outlet
   }
 
   false
@@ -178,7 +266,7 @@ fn Gauge.excerpts_for(self, want: Want) -> List<Excerpt> {
   // Every piece that could bridge this gauge's own gaps goes in one reply. Past the last of them,
   // its own readings serve instead.
   copied = @upstream.logbooks.get(want.gauge) else return []
-  last_to_bridge = @logbook.last_gap.map(gap => gap - @travel[want.gauge])
+  last_to_bridge = @logbook.last_gap.map(gap => gap - @leads[want.gauge].travel)
   copied.excerpts(want.first, want.last, max(want.first, last_to_bridge else want.first))
 }
 
@@ -187,20 +275,20 @@ fn Gauge.learn(edit self, reply: Reply) {
   for station in reply.stations {
     if not @undescribed.swap_remove(station.id) { continue }
     @upstream.add_station(station)
-    @note_inflows(station, @travel[station.id])
+    @note_inflows(station, @leads[station.id].travel)
   }
 
   for (gauge, excerpt) in reply.readings {
     if @would_skip_needed_hour(gauge, excerpt) { continue }
     first_new = max(@upstream.next_hour(gauge), excerpt.first)
     @upstream.add_excerpt(gauge, excerpt)
-    for hour in first_new..@upstream.next_hour(gauge) { @stale.add(hour + @travel[gauge]) }
+    for hour in first_new..@upstream.next_hour(gauge) { @stale.add(hour + @leads[gauge].travel) }
   }
 }
 
 // The sender skips an hour if it has a nearer gauge's reading, but that may not have come here yet.
 fn Gauge.would_skip_needed_hour(self, gauge: GaugeId, excerpt: Excerpt) -> Bool {
-  for hour in max(@upstream.next_hour(gauge), @wanted_from[gauge])..excerpt.first {
+  for hour in @first_lacking(gauge)..excerpt.first {
     if not @is_measured_below(gauge, hour) { return true }
   }
 
@@ -211,10 +299,8 @@ fn Gauge.would_skip_needed_hour(self, gauge: GaugeId, excerpt: Excerpt) -> Bool 
 // it falls silent before it's been described.
 fn Gauge.note_inflows(edit self, station: Station, onward_travel: Hour) {
   for inflow in station.inflows {
-    @outlet[inflow.from] = station.id
     @undescribed.add(inflow.from)
-    @wanted_from[inflow.from] = 0
-    @travel[inflow.from] = inflow.travel + onward_travel
+    @leads[inflow.from] = Lead { outlet: station.id, travel: inflow.travel + onward_travel }
   }
 }
 

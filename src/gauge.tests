@@ -150,9 +150,9 @@ test "a gauge stops asking past a gap once it has the reading that bridges it" {
   }
 
   // The mill's gap is in hour 3, so the dam's first three hours are enough.
-  var gauge = copy line.gauges[weir]
-  gauge.upstream = Upstream()
-  gauge.upstream.add_station(line.gauges[mill].station)
+  var gauge = Gauge(line.gauges[weir].station, 2)
+  for _ in 0..8 { gauge.measure(100) }
+  gauge.learn(Reply { stations: [mill, dam].map(id => line.gauges[id].station), readings: [] })
   gauge.upstream.add_excerpt(
     mill,
     line.gauges[mill].logbook.excerpt(0) else panic("it has readings"),

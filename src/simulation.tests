@@ -147,6 +147,19 @@ test "a gauge catches up within two days, however long the outage and however ma
   }
 }
 
+test "a far reading comes by whichever one gauge can pass it on, or else directly" {
+  through = each(0..12)
+  var file = "hours 40\nlinger 60\ngauge G0 tolerance 0\n"
+  for id in 1..=12 { file += "gauge G{id} tolerance 0 from G{id - 1} 1\n" }
+  for id in 1..12 { file += "meter-off G{id}\n" }
+  for id in 1..=12 {
+    if id != 12 - through { file += "cut G0 G{id}\n" }
+  }
+
+  run = finished(river_file.parse(file), 1)
+  run.expect_ledger(12, (above, _) => above > 0)
+}
+
 test "gauges whose radios die for good are bridged, even several in a row" (seed: Int) {
   var rng = random.new(seed)
   var river = made_up_river(edit rng)

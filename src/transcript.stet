@@ -6,7 +6,8 @@ import ./station { Hour }
 pub type Transcript {
   pub readonly entries: Map<Hour, Volume?> = Map(),
   pub readonly next_hour: Hour = 0,  // every earlier hour has been copied or skipped
-  gaps: List<Hour> = [],             // the hours whose entries are none, in order
+  pub readonly last_reading: Hour? = none,
+  gaps: List<Hour> = [],  // the hours whose entries are none, in order
 }
   claim @next_hour >= 0 and every hour, _ in @entries { 0 <= hour < @next_hour }
 
@@ -30,7 +31,7 @@ pub fn Transcript.merge(edit self, excerpt: Excerpt) {
 
     hour = excerpt.first + at
     if hour < @next_hour { continue }
-    if entry is none { @gaps.push(hour) }
+    if entry is none { @gaps.push(hour) } else { @last_reading = hour }
     @entries[hour] = entry
     @next_hour = hour + 1
   }
