@@ -156,7 +156,7 @@ fn Gauge.ask_above(
 ) -> List<Spread> {
   gauge = want.gauge
   copied: read Transcript? = @upstream.logbooks.get(gauge)
-  last_gap = copied?.last_gap()
+  last_gap = copied?.gaps.last()
   measured = max(demand.measured, copied?.last_reading else -1)
   relays = demand.relays + if last_gap is not none and waited <= @patience { 1 } else { 0 }
 
@@ -199,13 +199,12 @@ fn Gauge.first_to_bridge(self, below: Want, measured: Hour, inflow: Inflow) -> S
   next = @first_lacking(inflow.from)
   var first = below.first
   if @upstream.logbooks.get(below.gauge) is some(copied) {
-    gaps = copied.gaps_from(next + inflow.travel)
-
     // A gauge that passes readings on may have skipped a gap that needs no bridge.
-    if gaps.first_where(gap => gap > measured or not @is_measured_below(below.gauge, gap))
-        is some(gap) {
-      first = gap
-    }
+    unmeasured = copied.gaps.first_where(next + inflow.travel, gap => {
+      gap > measured or not @is_measured_below(below.gauge, gap)
+    })
+
+    if unmeasured is some(gap) { first = gap }
   }
 
   max(next, first - inflow.travel)

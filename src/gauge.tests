@@ -70,7 +70,8 @@ test "a gauge asks past its neighbor only when its patience has run out" {
 test "a gauge with a dead meter passes on the ranges from above it" {
   var line = Line()
   for _ in 0..3 { line.play([100, none, 100], [(dam, weir)]) }
-  expect line.gauges[weir].upstream.logbooks[dam].entries[0] == Volume { liters: 100, tolerance: 5 }
+  expect line.gauges[weir].upstream.logbooks[dam].readings[0]
+    == Volume { liters: 100, tolerance: 5 }
 }
 
 // The weir's posting for an hour in which `inflow` liters passed `source`, and it measured 100.
@@ -209,7 +210,11 @@ test "a gauge only ever holds true copies of the descriptions and logbooks above
 
       for id, copied in gauge.upstream.logbooks {
         expect id < gauge.station.id
-        expect copied.entries.all((hour, entry) => entry == run.gauges[id].logbook.entries[hour])
+        for hour in 0..copied.next_hour {
+          if copied.entry(hour) is some(entry) {
+            expect entry == run.gauges[id].logbook.entries[hour]
+          }
+        }
       }
     }
   }
@@ -219,7 +224,7 @@ test "a gauge only ever holds true copies of the descriptions and logbooks above
 fn expect_nothing_skipped(known: Upstream, station: Station, hour: Hour) {
   for inflow in station.inflows {
     passed = hour - inflow.travel
-    entry = known.logbooks.get(inflow.from)?.entries.get(passed)
+    entry = known.logbooks.get(inflow.from)?.entry(passed)
     if 0 <= passed < known.next_hour(inflow.from) { expect entry is not none }
     if entry is some(some(_)) { continue }
     if known.stations.get(inflow.from) is some(above) {
@@ -305,7 +310,7 @@ test "an hour's outage costs a copy of a few hours, and not of the whole run" {
 
   gauge = finished(scenario, 1).gauges[weir]
   expect gauge.ledger.count((_, found) => found is :balance(_, _)) == 499
-  expect gauge.upstream.logbooks[dam].entries.size <= 6
+  expect gauge.upstream.logbooks[dam].readings.size <= 6
 }
 
 fn later(hours: Window) -> Window { Window { first: hours.first + 100, last: hours.last + 100 } }
@@ -326,7 +331,7 @@ test "a gauge copies nothing from beyond its neighbors for hours when all was we
   for gauge in finished(Scenario { river, faults: Faults { outages } }, seed).gauges {
     for id, copied in gauge.upstream.logbooks {
       is_neighbor = gauge.station.inflows.any(inflow => inflow.from == id)
-      for hour in 30..70 { expect (copied.entries.get(hour) is not none) == is_neighbor }
+      for hour in 30..70 { expect (copied.entry(hour) is not none) == is_neighbor }
     }
   }
 }
@@ -343,8 +348,9 @@ test "on a good network, a gauge copies from beyond its neighbors only what it b
     for below, station in gauge.upstream.stations {
       for inflow in station.inflows {
         copied = gauge.upstream.logbooks.get(inflow.from) else continue
-        for hour, _ in copied.entries {
-          expect gauge.upstream.logbooks[below].entries[hour + inflow.travel] is none
+        for hour in 0..copied.next_hour {
+          if copied.entry(hour) is none { continue }
+          expect gauge.upstream.logbooks[below].gaps.has(hour + inflow.travel)
         }
       }
     }

@@ -11,6 +11,8 @@ pub spec fn HourSet.covers(self, hour: Int) -> Bool {
   any window in @windows { window.first <= hour <= window.last }
 }
 
+pub fn HourSet.new() -> HourSet { HourSet {} }
+
 // The windows may be in any order, and may overlap.
 pub fn HourSet.of(windows: [Window]) -> HourSet {
   claim every hour: Int {
@@ -30,8 +32,22 @@ pub fn HourSet.of(windows: [Window]) -> HourSet {
   hours
 }
 
+// Adds an hour that's later than all the others.
+pub fn HourSet.push(edit self, hour: Hour) {
+  proved require every other: Int {
+    if @covers(other) { other < hour }
+  }
+
+  claim every other: Int {
+    @covers(other) == ((old self).covers(other) or other == hour)
+  }
+
+  prove if @windows.last() is some(latest) { @covers(latest.first) }
+  @add(Window { first: hour, last: hour })
+}
+
 // Windows have to be added in the order of their first hours.
-pub fn HourSet.add(edit self, window: Window) {
+fn HourSet.add(edit self, window: Window) {
   require if @windows.last() is some(latest) { latest.first <= window.first }
   claim every hour: Int {
     @covers(hour) == ((old self).covers(hour) or window.first <= hour <= window.last)
@@ -50,6 +66,19 @@ pub fn HourSet.has(self, hour: Hour) -> Bool {
 
   next = @windows.get(@windows.partition_point(window => window.last < hour)) else return false
   next.first <= hour
+}
+
+pub fn HourSet.last(self) -> Hour? { @windows.last()?.last }
+
+// The first of its hours from `start` on that passes a test.
+pub fn HourSet.first_where(self, start: Hour, passes: fn(Hour) -> Bool) -> Hour? {
+  for window in @windows[@windows.partition_point(each => each.last < start)..] {
+    for hour in max(start, window.first)..=window.last {
+      if passes(hour) { return hour }
+    }
+  }
+
+  none
 }
 
 test "it has just the hours of its windows" (windows: List<Window>, hour: Hour) {

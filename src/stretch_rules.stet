@@ -6,7 +6,7 @@ import ./upstream { Upstream }
 // The reading that has been heard from a gauge for an hour, if any.
 pub spec fn heard(known: Upstream, gauge: Size, hour: Int) -> Volume? {
   logbook = known.logbooks.get(gauge) else return none
-  if logbook.entries.get(hour) is some(entry) { entry } else { none }
+  logbook.readings.get(hour)
 }
 
 // Whether every branch above a station leads, through described stations, to a reading.

@@ -1,27 +1,40 @@
 // One gauge's copy of another's logbook. It skips the hours that it had no need to ask for.
 import ./balance { Volume }
+import ./hour_set { HourSet }
 import ./logbook { Excerpt }
 import ./station { Hour }
 
+// The gaps are kept as windows, since a gauge copies those of every failed meter that it bridges.
 pub type Transcript {
-  pub readonly entries: Map<Hour, Volume?> = Map(),
-  pub readonly next_hour: Hour = 0,  // every earlier hour has been copied or skipped
+  pub readonly readings: Map<Hour, Volume> = Map(),
+  pub readonly gaps: HourSet = HourSet(),  // the hours in which the meter gave none
+  pub readonly next_hour: Hour = 0,        // every earlier hour has been copied or skipped
   pub readonly last_reading: Hour? = none,
-  gaps: List<Hour> = [],  // the hours whose entries are none, in order
 }
-  claim @next_hour >= 0 and every hour, _ in @entries { 0 <= hour < @next_hour }
+  claim @next_hour >= 0 and every hour, _ in @readings { 0 <= hour < @next_hour }
+  claim every hour: Int {
+    if @gaps.covers(hour) { 0 <= hour < @next_hour }
+  }
+
+  claim every hour, _ in @readings { not @gaps.covers(hour) }
 
 pub fn Transcript.new() -> Transcript { Transcript {} }
+
+// The logbook's entry for an hour, if that has been copied.
+pub fn Transcript.entry(self, hour: Hour) -> Volume?? {
+  if @gaps.has(hour) { return some(none) }
+  some(some(try @readings.get(hour)))
+}
 
 // Copies the entries that are new. An excerpt that's repeated or overtaken adds nothing twice.
 pub fn Transcript.merge(edit self, excerpt: Excerpt) {
   spec end = excerpt.first + excerpt.entries.size
   claim every hour: Hour {
-    @entries.get(hour)
+    @entry(hour)
       == if max(old @next_hour, excerpt.first) <= hour < end {
         some(excerpt.entries[hour - excerpt.first])
       } else {
-        (old @entries).get(hour)
+        (old self).entry(hour)
       }
   }
 
@@ -31,22 +44,26 @@ pub fn Transcript.merge(edit self, excerpt: Excerpt) {
 
     hour = excerpt.first + at
     if hour < @next_hour { continue }
-    if entry is none { @gaps.push(hour) } else { @last_reading = hour }
-    @entries[hour] = entry
+    if entry is some(reading) {
+      @readings[hour] = reading
+      @last_reading = hour
+    } else {
+      @gaps.push(hour)
+    }
+
     @next_hour = hour + 1
   }
 }
 
 // The entries from the hour `first` to the hour `last`, stopping at any that's lacking.
 pub fn Transcript.excerpt(self, first: Size, last: Hour) -> Excerpt? {
-  claim (result is none) == (first > last or not @entries.has(first))
+  claim (result is none) == (first > last or @entry(first) is none)
   claim if result is some(part) {
-    part.first == first
-      and every at, entry in part.entries { @entries.get(first + at) == some(entry) }
+    part.first == first and every at, entry in part.entries { @entry(first + at) == some(entry) }
   }
 
   var entries = List<Volume?>()
-  while first + entries.size <= last and @entries.get(first + entries.size) is some(entry) {
+  while first + entries.size <= last and @entry(first + entries.size) is some(entry) {
     entries.push(entry)
   }
 
@@ -56,7 +73,7 @@ pub fn Transcript.excerpt(self, first: Size, last: Hour) -> Excerpt? {
 // The same, but it resumes after the hours that were skipped, as late as the hour `last_start`.
 pub fn Transcript.excerpts(self, first: Size, last: Hour, last_start: Hour) -> List<Excerpt> {
   claim every part in result {
-    every at, entry in part.entries { @entries.get(part.first + at) == some(entry) }
+    every at, entry in part.entries { @entry(part.first + at) == some(entry) }
   }
 
   var parts = List<Excerpt>(), hour = first
@@ -70,10 +87,4 @@ pub fn Transcript.excerpts(self, first: Size, last: Hour, last_start: Hour) -> L
   }
 
   parts
-}
-
-pub fn Transcript.last_gap(self) -> Hour? { @gaps.last() }
-
-pub fn Transcript.gaps_from(self, hour: Hour) -> [Hour] {
-  @gaps[@gaps.partition_point(gap => gap < hour)..]
 }

@@ -11,13 +11,17 @@ test "a copy has each excerpt's new entries, however they're repeated or reorder
       if held.all(earlier => earlier < hour) { held.push(hour) }
     }
 
-    expect copied.entries == Map.of(held, hour => (hour, entries[hour]))
     expect copied.next_hour == (held.last() else -1) + 1
 
     gaps = held.filter(hour => entries[hour] is none)
-    expect copied.last_gap() == gaps.last()
+    expect copied.gaps.last() == gaps.last()
+    expect copied.last_reading == held.last_where(hour => entries[hour] is not none)
     for hour in 0..=entries.size {
-      expect copied.gaps_from(hour) == gaps.filter(gap => gap >= hour)
+      expect copied.entry(hour) == if held.has(hour) { some(entries[hour]) } else { none }
+      for step in [1, 2] {
+        expect copied.gaps.first_where(hour, gap => gap % step == 0)
+          == gaps.first_where(gap => gap >= hour and gap % step == 0)
+      }
     }
   }
 }

@@ -48,7 +48,7 @@ pub fn Upstream.reading(self, gauge: GaugeId, hour: Hour) -> Volume? {
   claim result == heard(self, gauge, hour)
 
   logbook = try @logbooks.get(gauge)
-  try logbook.entries.get(hour)
+  logbook.readings.get(hour)
 }
 
 // Accounts for the water that should reach a station in one hour. Returns none if any branch can't
