@@ -147,6 +147,32 @@ test "a gauge catches up within two days, however long the outage and however ma
   }
 }
 
+// The made-up rivers are too short for a gauge to treat many readings as far.
+test "a long row of failing meters is bridged soon after an outage" (seed: Int) {
+  var rng = random.new(seed)
+  var file = "hours 300\nlinger 72\npatience {rng.below(4)}\ndelay {rng.below(2)}\n"
+  file += "gauge G0 tolerance 9\nflow G0 1000\n"
+  var faults = "radio-off G{rng.between(8, 12)} hours {rng.below(24)}-299\n"
+  for id in 1..=12 {
+    file += "gauge G{id} tolerance 9 from G{id - 1} {rng.below(3)}\n"
+    failures_in_ten = if id < 3 { 5 } else if id < 12 { rng.between(9, 10) } else { 0 }
+    for hour in 0..300 {
+      if rng.below(10) < failures_in_ten { file += "meter-off G{id} hours {hour}\n" }
+    }
+
+    for above in 0..id - 1 {
+      if rng.below(4) > 0 { faults += "cut G{above} G{id}\n" }
+    }
+  }
+
+  run = finished(river_file.parse(file + faults), seed)
+  for hour in 2..300 {
+    model =
+      run.model().tally(12, hour, (above, at) => run.gauges[above].logbook.entries[at] is none)
+    run.expect_match(12, hour, run.gauges[12].ledger[hour], model)
+  }
+}
+
 test "a far reading comes by whichever one gauge can pass it on, or else directly" {
   through = each(0..12)
   var file = "hours 40\nlinger 60\ngauge G0 tolerance 0\n"
