@@ -26,7 +26,8 @@ None.
 12. The list of losses counts every flagged hour exactly once, and its lines add up to its total.
 13. The list of losses doesn't depend on the radios.
 14. A gauge that can reach the readings again, directly or through its neighbor, catches up within a
-    number of hours that doesn't grow with the outage's length or the number of gaps in those readings.
+    number of hours that doesn't grow with the outage's length or the number of gaps in those
+    readings.
 15. With `--losses`, each hour of a stretch, from its longest travel time on, is either held by a
     balance or counted under "Not checked", and never both. The radios don't change which.
 
@@ -47,6 +48,9 @@ None.
 - A gauge's postings are printed even while its radio is off.
 - Each silent gauge in a row is waited for in turn, for the whole `patience`. If the run ends first,
   those hours stay "unknown", and a longer `linger` bridges them.
+- Each failed meter in a row delays the balance that spans it by an hour, even on a perfect network.
+  Beyond the fifth it takes longer, if the nearest gauge that answers can't pass the reading on. So
+  with more of them than `patience` and `linger` together, a run's last hours stay "unknown".
 - A release's figures come from every logbook, collected after the run. So they can place a loss
   where the final balances say "unknown".
 - A release's row is about the whole river in its hours, and is judged by its total. It says so when

@@ -121,9 +121,13 @@ may end with `hours 4-6`, `hours 4` or `hours 4-`, and otherwise applies at all 
 Each hour, a gauge logs its reading as a range, and asks its upstream neighbors for the readings
 and the descriptions of stations that it lacks. If a neighbor has a gap or doesn't answer, it asks
 for the readings above that one too, from the first hour that needs them. It asks both through the
-neighbor and directly, as it does for a description. A balance is always worked out afresh from the
-logbooks, so no message can count twice. The rules are in src/gauge.stet, src/upstream.stet and
-src/balance.stet.
+neighbor and directly, as it does for a description. Beyond five failed meters in a row, it first
+asks just the nearest gauge that answers. If that fails it asks directly too, and then through one
+more gauge each hour. A gauge that passes readings on sends all that could bridge its own gaps in one
+reply, however many pieces they're in.
+
+A balance is always worked out afresh from the logbooks, so no message can count twice. The rules
+are in src/gauge.stet, src/upstream.stet and src/balance.stet.
 
 ## What's proved, and what's tested
 The proofs are about the figures before they're printed, and cover any call that doesn't panic. A
@@ -216,14 +220,20 @@ network and true flows, the rest of reading a file, and all that's printed. Gene
 faults are compared, hour by hour, with a model that sees everything, and with the same river on a
 perfect network. They're also run through the command as files, and each journal row, final balance
 and line of a release is compared with a model's. Generated orders are compared with the two lines
-that they stand for, and their statements with a model's, as is the list of losses.
+that they stand for, and their statements with a model's, as is the list of losses. That a gauge
+catches up in a time that doesn't grow with the outage or the gaps is only tested too: on generated
+rivers of up to 8 gauges, it gets two days after an outage of nearly two weeks.
 
 A year of a 100-gauge river takes about 2 seconds and 400 MB, and 1.2 GB if every radio is off for
 2,000 hours of it. A release costs at least the square of the gauges below its dam: one that lasts
 all year adds 2 seconds with 100 gauges, and 26 with 300. With 100 gauges, 1,000 week-long orders
 add 1 or 2 seconds and 100 MB, and 1,000 year-long ones add about 30 seconds and 250 MB.
-`--losses` sends no messages, so a year of 100 gauges takes about a second or less and 220 MB. It
-takes 4 seconds if every travel time is longer than the run.
+`--losses` sends no messages, so a year of 100 gauges takes about a second or less and 250 MB.
+
+Many lines cost little: that year takes 2 seconds with a `radio-off` line for each night and gauge,
+and 4 with a release and a `withdraw` line for each hour and gauge. Meters that are off in a row
+cost the square of their number. It takes 5 seconds with all of them off for 90 days, 7 with 50 off
+all year, and 23 with 98.
 
 **Checked as it runs,** and a panic if it fails: that no sum overflows, and that a station's
 neighbors come before it.
