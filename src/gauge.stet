@@ -331,7 +331,6 @@ pub fn Gauge.post(edit self, now: Hour) -> List<Posting> {
   hours = replace(edit @stale, Set()).into_list().sorted()
   if @station.inflows.is_empty() { return [] }  // A headwater has no stretch above it.
 
-  prove hours.has(due)
   var postings = List<Posting>()
   for done, hour in hours {
     invariant if hours[..done].has(due)

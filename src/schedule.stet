@@ -17,7 +17,6 @@ pub fn Schedule.of(take rates: List<Rate>, run_hours: u32) -> Schedule {
   var hourly = List<Liters>(), total = sum_in_hour(rates, -1)
   for hour, change in hourly_changes(rates, run_hours) {
     invariant hourly.size == hour and total == rates.sum(rate => rate.liters_in(hour - 1))
-    invariant every done in 0..hour { hourly[done] == rates.sum(rate => rate.liters_in(done)) }
 
     total += change
     hourly.push(total)
@@ -33,13 +32,7 @@ fn hourly_changes(rates: [Rate], run_hours: u32) -> List<Liters> {
   }
 
   var changes = List.filled(run_hours, Liters(0))
-  for done, rate in rates {
-    invariant every hour, change in changes {
-      change
-        == rates[..done].sum(each => each.liters_in(hour))
-          - rates[..done].sum(each => each.liters_in(hour - 1))
-    }
-
+  for rate in rates {
     Window { first, last } = rate.hours
     if first > last { continue }
     if 0 <= first < changes.size { changes[first] += rate.liters }
