@@ -118,13 +118,13 @@ may end with `hours 4-6`, `hours 4` or `hours 4-`, and otherwise applies at all 
 | `linger 24` | The extra hours that the run waits at its end for late readings. 24 by default. |
 
 ## How the gauges work
-Each hour, a gauge logs its reading as a range, and asks its upstream neighbors for the readings
-and the descriptions of stations that it lacks. If a neighbor has a gap or doesn't answer, it asks
-for the readings above that one too, from the first hour that needs them. It asks both through the
+Each hour, a gauge logs its reading as a range, and asks its upstream neighbors for the readings and
+the descriptions of stations that it lacks. If a neighbor has a gap or doesn't answer, it asks for
+the readings above that one too, from the first hour that needs them. It asks both through the
 neighbor and directly, as it does for a description. Beyond five failed meters in a row, it first
 asks just the nearest gauge that answers. If that fails it asks directly too, and then through one
-more gauge each hour. A gauge that passes readings on sends all that could bridge its own gaps in one
-reply, however many pieces they're in.
+more gauge each hour. A gauge that passes readings on sends all that could bridge its own gaps in
+one reply, however many pieces they're in.
 
 A balance is always worked out afresh from the logbooks, so no message can count twice. The rules
 are in src/gauge.stet, src/upstream.stet and src/balance.stet.
@@ -200,7 +200,8 @@ can hide a leak.
 - The lines go by missing liters, most first, and ties by their bottom gauges.
 - If the meters keep within their tolerances, a line's stretch really lost water in each hour that
   it counts, and what it lost in them is within the range given.
-- From a stretch's longest travel time on, its unchecked hours are exactly those that no balance holds.
+- From a stretch's longest travel time on, its unchecked hours are exactly those that no balance
+  holds.
 - Only tested: the order of one gauge's lines that tie, turning the unchecked hours into lines, and
   that `--losses` takes the same readings as a full run.
 

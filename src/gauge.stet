@@ -158,7 +158,10 @@ fn Gauge.ask_above(
   copied: read Transcript? = @upstream.logbooks.get(gauge)
   last_gap = copied?.gaps.last()
   measured = max(demand.measured, copied?.last_reading else -1)
-  relays = demand.relays + if last_gap is not none and waited <= @patience { 1 } else { 0 }
+
+  // Even with no patience, one lost reply mustn't make every gauge that it spoke for seem dead.
+  is_answering = waited <= max(@patience, 3)
+  relays = demand.relays + if last_gap is not none and is_answering { 1 } else { 0 }
 
   // A gauge that has only just been asked isn't silent, however old the hour is. Otherwise one
   // silent neighbor would send requests all the way up the river.

@@ -357,8 +357,7 @@ test "on a good network, a gauge copies from beyond its neighbors only what it b
   }
 }
 
-// If it didn't, an hour's work would grow with the cube of the river's length.
-test "a gauge puts each want to only a few others, however many meters are off" (seed: Int) {
+fn expect_few_copies_of_each_want(seed: Int) {
   var rng = random.new(seed)
   var file = "hours 60\npatience {rng.below(4)}\ndrop {rng.below(15)}%\ndelay {rng.below(2)}\n"
   file += "gauge G0 tolerance 0\n"
@@ -380,3 +379,10 @@ test "a gauge puts each want to only a few others, however many meters are off" 
 
   expect 0 < sent <= 5 * different
 }
+
+// If it didn't, an hour's work would grow with the cube of the river's length.
+test "a gauge puts each want to only a few others, however many meters are off" (seed: Int) {
+  expect_few_copies_of_each_want(seed)
+}
+
+test "so does a gauge with no patience, on a slow network" { expect_few_copies_of_each_want(255) }
