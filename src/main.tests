@@ -117,6 +117,162 @@ test "a theft is flagged days after an outage, below two failing meters" with sc
   })
 }
 
+test "a bridged loss is placed when the radio is back, in the journal's order" with scenarios {
+  river = """
+    hours 6
+    patience 1
+    gauge Dam tolerance 0
+    gauge Mill tolerance 0 from Dam 1
+    gauge Farm tolerance 0 from Mill 1
+    flow Dam 1000
+    withdraw Mill 100
+    withdraw Farm 30
+    leak Mill 200 hours 3
+    radio-off Mill hours 3-5
+    """
+
+  expected = """
+     now hour    inflow withdrawn  expected  measured   missing tolerance  verdict   stretch
+       1    1     1,000       100       900       900         0         0  balanced  Dam > Mill
+       1    1       900        30       870       870         0         0  balanced  Mill > Farm
+       2    2     1,000       100       900       900         0         0  balanced  Dam > Mill
+       2    2       900        30       870       870         0         0  balanced  Mill > Farm
+       3    3     1,000       100       900       700       200         0  LOSS      Dam > Mill
+       3    3       900        30       870       870         0         0  balanced  Mill > Farm
+       5    4         -         -         -         -         -         -  unknown   Mill has no reading from Dam
+       5    4     1,000       130       870       670       200         0  LOSS      Dam > Farm, spanning Mill
+       6    4     1,000       100       900       900         0         0  balanced  Dam > Mill (revised)
+       6    5     1,000       100       900       900         0         0  balanced  Dam > Mill
+       6    4       700        30       670       670         0         0  balanced  Mill > Farm (revised)
+       6    5       900        30       870       870         0         0  balanced  Mill > Farm
+
+    Final balances
+      hours 1-2       balanced  Dam > Mill: 0 ± 0 L short
+      hour 3          LOSS      Dam > Mill: 200 ± 0 L short
+      hours 4-5       balanced  Dam > Mill: 0 ± 0 L short
+      hours 1-5       balanced  Mill > Farm: 0 ± 0 L short
+
+    Messages: 26 sent, 0 repeated, 6 lost
+
+    """
+
+  with_river(river, () => {
+    expect run_command("river") == CommandResult { stdout: expected }
+  })
+}
+
+test "an hour with no balance names each neighbor that couldn't be bridged" with scenarios {
+  river = """
+    hours 6
+    gauge Dam tolerance 0
+    gauge Creek tolerance 0
+    gauge Mill tolerance 0 from Dam 1 from Creek 2
+    gauge Farm tolerance 0 from Mill 1
+    gauge Sea tolerance 0 from Farm 6
+    flow Dam 1000
+    flow Creek 200
+    leak Farm 70 hours 4
+    meter-off Dam hours 2-3
+    meter-off Creek hours 2
+    """
+
+  expected = """
+    Final balances
+      hour 2          balanced  Dam + Creek > Mill: 0 ± 0 L short
+      hour 3          unknown   Mill has no reading from Dam
+      hour 4          unknown   Mill has no reading from Dam or Creek
+      hour 5          balanced  Dam + Creek > Mill: 0 ± 0 L short
+      hours 1-3       balanced  Mill > Farm: 0 ± 0 L short
+      hour 4          LOSS      Mill > Farm: 70 ± 0 L short
+      hour 5          balanced  Mill > Farm: 0 ± 0 L short
+      from hour 6     unknown   Farm > Sea: the run ends before its first balance
+
+    Messages: 58 sent, 0 repeated, 0 lost
+
+    """
+
+  expect_summary(river, expected)
+}
+
+// Ten gauges in a line, an hour apart, where only the first and the last take readings.
+fn eight_failed_meters() -> Text {
+  var river = "hours 20\ngauge G0 tolerance 0\nflow G0 1000\n"
+  for id in 1..=9 { river += "gauge G{id} tolerance 0 from G{id - 1} 1\n" }
+  for id in 1..=8 { river += "meter-off G{id}\n" }
+  river
+}
+
+// G9 can't reach G0, and its neighbor G8 can't reach any gauge above it. So G0's readings can only
+// come from G1 to G7.
+test "a far reading is asked of the gauges in between, so the theft is flagged" with scenarios {
+  lines = """
+    withdraw G2 100
+    leak G4 300 hours 10
+    cut G0 G9
+    cut G0 G8
+    cut G1 G8
+    cut G2 G8
+    cut G3 G8
+    cut G4 G8
+    cut G5 G8
+    cut G6 G8
+    cut G7 G8
+    """
+
+  expected = """
+    Final balances
+      hours 1-19      unknown   G1 has no reading of its own
+      hours 1-19      unknown   G2 has no reading of its own
+      hours 1-19      unknown   G3 has no reading of its own
+      hours 1-19      unknown   G4 has no reading of its own
+      hours 1-19      unknown   G5 has no reading of its own
+      hours 1-19      unknown   G6 has no reading of its own
+      hours 1-19      unknown   G7 has no reading of its own
+      hours 1-19      unknown   G8 has no reading of its own
+      hours 1-8       unknown   G9 has no reading from G8
+      hours 9-14      balanced  G0 > G9, spanning G1 and G2 and G3 and G4 and G5 and G6 and G7 and G8: 0 ± 0 L short
+      hour 15         LOSS      G0 > G9, spanning G1 and G2 and G3 and G4 and G5 and G6 and G7 and G8: 300 ± 0 L short
+      hours 16-19     balanced  G0 > G9, spanning G1 and G2 and G3 and G4 and G5 and G6 and G7 and G8: 0 ± 0 L short
+
+    Messages: 1,482 sent, 0 repeated, 53 lost
+
+    """
+
+  expect_summary(eight_failed_meters() + lines, expected)
+}
+
+test "a long row of failed meters is bridged with no patience, on a bad network" with scenarios {
+  lines = """
+    leak G4 300 hours 10
+    patience 0
+    linger 60
+    drop 20%
+    repeat 20%
+    delay 2
+    """
+
+  expected = """
+    Final balances
+      hours 1-19      unknown   G1 has no reading of its own
+      hours 1-19      unknown   G2 has no reading of its own
+      hours 1-19      unknown   G3 has no reading of its own
+      hours 1-19      unknown   G4 has no reading of its own
+      hours 1-19      unknown   G5 has no reading of its own
+      hours 1-19      unknown   G6 has no reading of its own
+      hours 1-19      unknown   G7 has no reading of its own
+      hours 1-19      unknown   G8 has no reading of its own
+      hours 1-8       unknown   G9 has no reading from G8
+      hours 9-14      balanced  G0 > G9, spanning G1 and G2 and G3 and G4 and G5 and G6 and G7 and G8: 0 ± 0 L short
+      hour 15         LOSS      G0 > G9, spanning G1 and G2 and G3 and G4 and G5 and G6 and G7 and G8: 300 ± 0 L short
+      hours 16-19     balanced  G0 > G9, spanning G1 and G2 and G3 and G4 and G5 and G6 and G7 and G8: 0 ± 0 L short
+
+    Messages: 1,202 sent, 170 repeated, 250 lost
+
+    """
+
+  expect_summary(eight_failed_meters() + lines, expected, seed: 5)
+}
+
 test "withdrawals add up, in any order and however they overlap" with scenarios {
   river = """
     hours 8
@@ -1122,6 +1278,33 @@ test "with no file it runs the demo, and a seed repeats a run" with scenarios {
   })
 }
 
+test "a seed gives the demo the same errors and the same luck in every build" with scenarios {
+  expected = """
+    Final balances
+      hours 2-3       balanced  Dam + Alder > Mill: 5 ± 2,600 L short
+      hours 4-6       LOSS      Dam + Alder > Mill: 25,854 ± 3,900 L short
+      hours 7-11      balanced  Dam + Alder > Mill: 1,429 ± 6,500 L over
+      hours 1-8       balanced  Mill > Weir: 1,369 ± 9,600 L short
+      hour 9          unknown   Weir has no reading of its own
+      hours 10-11     balanced  Mill > Weir: 818 ± 2,400 L over
+      hours 2-9       balanced  Weir > Ferry: 554 ± 10,400 L over
+      hour 10         LOSS      Weir > Ferry: 3,451 ± 1,300 L short
+      hour 11         LOSS      Mill > Ferry, spanning Weir: 3,483 ± 1,300 L short
+
+    Release of 60,000 L an hour from Dam, hours 2-4
+      hours 4-6       LOSS      Mill should get 545,552 ± 2,100 L in all, and is 25,854 ± 3,900 L short
+      hours 5-7       LOSS      Weir should get 530,552 ± 2,100 L in all, and is 25,855 ± 3,900 L short
+      hours 7-9       LOSS      Ferry should get 494,552 ± 2,100 L in all, and is 25,385 ± 4,200 L short
+
+    Messages: 96 sent, 6 repeated, 27 lost
+
+    """
+
+  with_river("", () => {
+    expect run_command("--summary --seed 7") == CommandResult { stdout: expected }
+  })
+}
+
 fn expect_refusal(text: Str, message: Str) {
   with_river(text, () => {
     expect run_command("river") == CommandResult { exit_code: 1, stderr: "water: {message}\n" }
@@ -1130,6 +1313,18 @@ fn expect_refusal(text: Str, message: Str) {
 
 test "a mistake in the file is reported with its line" with scenarios {
   expect_refusal("hours 1\nleak Mill 5", "line 2: no earlier line has a gauge named Mill")
+}
+
+test "a fork is refused, and a comment counts as a line" with scenarios {
+  river = """
+    hours 4
+    gauge Dam tolerance 0
+    gauge Mill tolerance 0 from Dam 1
+    # The canal leaves the river here.
+    gauge Canal tolerance 0 from Dam 2
+    """
+
+  expect_refusal(river, "line 5: Dam already flows into a gauge")
 }
 
 test "an order can't leave before hour 0" with scenarios {
@@ -1175,8 +1370,9 @@ test "a river that runs dry is refused before anything is printed" with scenario
 }
 
 test "a missing file exits with 2" with scenarios {
+  command = each("x", "x --losses")
   with_river("", () => {
-    expect run_command("x")
+    expect run_command(command)
       == CommandResult { exit_code: 2, stderr: "water: \"x\": no such file or folder\n" }
   })
 }
