@@ -1,30 +1,22 @@
 // The rules that each gauge follows. It uses no ports, and sees no other gauge but by messages.
 import ./balance { Liters, Volume }
 import ./finding { Finding, Posting, find }
+import ./leads { Leads }
 import ./logbook { Excerpt, Logbook }
 import ./messages { Message, Reply, Request, Want }
-import ./station { GaugeId, Hour, Inflow, Station, all_hours }
+import ./station { GaugeId, Hour, Station, all_hours }
 import ./transcript { Transcript }
 import ./upstream { Upstream }
 
 // A gauge has been asked, ever since an hour, for its readings up to the hour `needed`.
 type Wait { since: Hour, needed: Hour }
 
-// Where an upstream gauge is, and how far the asking for its readings has got.
-type Lead {
-  outlet: GaugeId,        // the next gauge down from it
-  travel: Hour,           // the whole travel time from it
-  wanted_from: Hour = 0,  // no earlier hour of its own is still needed
-  bridged_to: Hour = -1,  // its gaps up to this hour need nothing more from above
-}
-
 pub type Gauge {
   pub readonly station: Station,
   patience: u32,  // the hours to wait for an overdue reading before bridging over its gauge
   pub readonly logbook: Logbook = Logbook(),
   upstream: Upstream = Upstream(),
-  undescribed: Set<GaugeId> = Set(),  // upstream gauges that are only known by their ids so far
-  leads: Map<GaugeId, Lead> = Map(),  // for each upstream gauge that has come to light
+  leads: Leads,
   asking: Map<GaugeId, Wait> = Map(),  // for each gauge whose readings are being asked for
   stale: Set<Hour> = Set(),  // hours whose findings have to be worked out again
   pub readonly ledger: Map<Hour, Finding> = Map(),  // the latest finding posted for each hour
@@ -35,9 +27,7 @@ pub type Gauge {
   claim every method { @station == old @station }
 
 pub fn Gauge.new(take station: Station, patience: u32) -> Gauge {
-  var gauge = Gauge { station, patience }
-  gauge.note_inflows(station, 0)
-  gauge
+  Gauge { station, patience, leads: Leads(station) }
 }
 
 // Logs the next hour's reading, which is none if the meter gave none.
@@ -89,7 +79,7 @@ pub fn Gauge.requests(edit self, now: Hour) -> List<Message> {
   }
 
   // The gauges in between may never get a description, so its own gauge is asked for it too.
-  for gauge in @undescribed {
+  for gauge in @leads.undescribed {
     if round.outbox.any(message => message.to == gauge) { continue }
     request = Request { stations: [gauge], readings: [] }
     round.outbox.push(Message { from: @station.id, to: gauge, body: :request(request) })
@@ -103,7 +93,7 @@ pub fn Gauge.requests(edit self, now: Hour) -> List<Message> {
 // Returns the wants that spread to the next gauge down.
 fn Gauge.ask(edit self, want: Want, demand: Demand, edit round: Round) -> List<Spread> {
   gauge = want.gauge
-  @leads[gauge].wanted_from = want.first
+  @leads.note_want(want)
   first_want = round.wants.size
   var waited = 0, spreading = List<Spread>()
   if want.first <= demand.needed {
@@ -132,7 +122,7 @@ fn Gauge.ask(edit self, want: Want, demand: Demand, edit round: Round) -> List<S
   }
 
   if not readings.is_empty() or @wants_descriptions(demand) {
-    request = Request { stations: @undescribed.keys(), readings }
+    request = Request { stations: @leads.undescribed.keys(), readings }
     round.outbox.push(Message { from: @station.id, to: gauge, body: :request(request) })
   }
 
@@ -143,7 +133,7 @@ fn Gauge.ask(edit self, want: Want, demand: Demand, edit round: Round) -> List<S
 }
 
 fn Gauge.wants_descriptions(self, demand: Demand) -> Bool {
-  not @undescribed.is_empty() and not demand.is_far()
+  not @leads.undescribed.is_empty() and not demand.is_far()
 }
 
 // Asks for the readings that bridge over a gauge, in its gaps or because it doesn't answer.
@@ -172,7 +162,7 @@ fn Gauge.ask_above(
     min(last_gap else return [], demand.needed)
   }
 
-  if last_silent <= @leads[gauge].bridged_to and not @wants_descriptions(demand) { return [] }
+  if last_silent <= @leads.bridged_to(gauge) and not @wants_descriptions(demand) { return [] }
 
   first_want = round.wants.size
   var spreading = List<Spread>()
@@ -185,50 +175,15 @@ fn Gauge.ask_above(
     last = if is_unheard { want.last - inflow.travel } else { needed }
     bridge = Want {
       gauge: inflow.from,
-      first: @first_to_bridge(want, demand.measured, inflow),
+      first: @leads.first_to_bridge(@upstream, want, demand.measured, inflow),
       last,
     }
 
     spreading.append(@ask(bridge, above, edit round))
   }
 
-  if round.wants.size == first_want { @leads[gauge].bridged_to = last_silent }
+  if round.wants.size == first_want { @leads.note_bridged(gauge, last_silent) }
   spreading
-}
-
-// The first hour that's still needed of an inflow, to bridge over the gauge below it. That one is
-// only silent in its gaps and in the hours that are wanted of it, so the rest can be skipped.
-fn Gauge.first_to_bridge(self, below: Want, measured: Hour, inflow: Inflow) -> Size {
-  next = @first_lacking(inflow.from)
-  var first = below.first
-  if @upstream.logbooks.get(below.gauge) is some(copied) {
-    // A gauge that passes readings on may have skipped a gap that needs no bridge.
-    unmeasured = copied.gaps.first_where(next + inflow.travel, gap => {
-      gap > measured or not @is_measured_below(below.gauge, gap)
-    })
-
-    if unmeasured is some(gap) { first = gap }
-  }
-
-  max(next, first - inflow.travel)
-}
-
-// Each earlier hour of this gauge has been copied, or is known not to be needed.
-fn Gauge.first_lacking(self, gauge: GaugeId) -> Hour {
-  max(@upstream.next_hour(gauge), @leads[gauge].wanted_from)
-}
-
-// Whether a nearer gauge has been heard from for the water that passed this one in an hour.
-fn Gauge.is_measured_below(self, gauge: GaugeId, hour: Hour) -> Bool {
-  arrival = hour + @leads[gauge].travel
-  var nearer = @leads[gauge].outlet
-  while nearer != @station.id {
-    lead = @leads[nearer]
-    if @upstream.reading(nearer, arrival - lead.travel) is not none { return true }
-    nearer = lead.outlet
-  }
-
-  false
 }
 
 // Returns the reply, if the message calls for one.
@@ -268,41 +223,23 @@ fn Gauge.excerpts_for(self, want: Want) -> List<Excerpt> {
   // Every piece that could bridge this gauge's own gaps goes in one reply. Past the last of them,
   // its own readings serve instead.
   copied = @upstream.logbooks.get(want.gauge) else return []
-  last_to_bridge = @logbook.last_gap.map(gap => gap - @leads[want.gauge].travel)
+  last_to_bridge = @logbook.last_gap.map(gap => gap - @leads.travel_from(want.gauge))
   copied.excerpts(want.first, want.last, max(want.first, last_to_bridge else want.first))
 }
 
 fn Gauge.learn(edit self, reply: Reply) {
   // A description alone changes no finding, since the readings above it are only asked for later.
   for station in reply.stations {
-    if not @undescribed.swap_remove(station.id) { continue }
-    @upstream.add_station(station)
-    @note_inflows(station, @leads[station.id].travel)
+    if @leads.note_description(station) { @upstream.add_station(station) }
   }
 
   for (gauge, excerpt) in reply.readings {
-    if @would_skip_needed_hour(gauge, excerpt) { continue }
+    if @leads.would_skip_needed_hour(@upstream, gauge, excerpt) { continue }
     first_new = max(@upstream.next_hour(gauge), excerpt.first)
     @upstream.add_excerpt(gauge, excerpt)
-    for hour in first_new..@upstream.next_hour(gauge) { @stale.add(hour + @leads[gauge].travel) }
-  }
-}
-
-// The sender skips an hour if it has a nearer gauge's reading, but that may not have come here yet.
-fn Gauge.would_skip_needed_hour(self, gauge: GaugeId, excerpt: Excerpt) -> Bool {
-  for hour in @first_lacking(gauge)..excerpt.first {
-    if not @is_measured_below(gauge, hour) { return true }
-  }
-
-  false
-}
-
-// Every gauge that comes to light is asked about at once, since it can't be bridged over later if
-// it falls silent before it's been described.
-fn Gauge.note_inflows(edit self, station: Station, onward_travel: Hour) {
-  for inflow in station.inflows {
-    @undescribed.add(inflow.from)
-    @leads[inflow.from] = Lead { outlet: station.id, travel: inflow.travel + onward_travel }
+    for hour in first_new..@upstream.next_hour(gauge) {
+      @stale.add(hour + @leads.travel_from(gauge))
+    }
   }
 }
 
