@@ -1,15 +1,12 @@
 // The rules that each gauge follows. It uses no ports, and sees no other gauge but by messages.
+import ./asking { Asker }
 import ./balance { Liters, Volume }
 import ./finding { Finding, Posting, find }
 import ./leads { Leads }
 import ./logbook { Excerpt, Logbook }
 import ./messages { Message, Reply, Request, Want }
-import ./station { GaugeId, Hour, Station, all_hours }
-import ./transcript { Transcript }
+import ./station { GaugeId, Hour, Station }
 import ./upstream { Upstream }
-
-// A gauge has been asked, ever since an hour, for its readings up to the hour `needed`.
-type Wait { since: Hour, needed: Hour }
 
 pub type Gauge {
   pub readonly station: Station,
@@ -17,7 +14,7 @@ pub type Gauge {
   pub readonly logbook: Logbook = Logbook(),
   upstream: Upstream = Upstream(),
   leads: Leads,
-  asking: Map<GaugeId, Wait> = Map(),  // for each gauge whose readings are being asked for
+  asker: Asker,
   stale: Set<Hour> = Set(),  // hours whose findings have to be worked out again
   pub readonly ledger: Map<Hour, Finding> = Map(),  // the latest finding posted for each hour
 }
@@ -27,7 +24,7 @@ pub type Gauge {
   claim every method { @station == old @station }
 
 pub fn Gauge.new(take station: Station, patience: u32) -> Gauge {
-  Gauge { station, patience, leads: Leads(station) }
+  Gauge { station, patience, leads: Leads(station), asker: Asker(station, patience) }
 }
 
 // Logs the next hour's reading, which is none if the meter gave none.
@@ -40,150 +37,9 @@ pub fn Gauge.measure(edit self, reading: Liters?) {
   @logbook.record(reading.map(liters => Volume { liters, tolerance: @station.tolerance }))
 }
 
-// One hour's requests, as they're being put together.
-type Round {
-  now: Hour,
-  outbox: List<Message> = [],
-  wants: List<Want> = [],
-  asking: Map<GaugeId, Wait> = Map(),
-}
-
-// How things stand below a gauge that may be asked for readings. The hours are that gauge's.
-data Demand {
-  needed: Hour,         // the last hour that a balance is waiting for
-  overdue: Hour,        // the last hour that should have come by now
-  measured: Hour = -1,  // no gauge in between has measured the water of any later hour
-  relays: Size = 0,     // the gauges in between that have gaps, but are answering
-}
-
-// Beyond a few failed meters, asking every gauge in between would cost the cube of their number.
-fn Demand.is_far(self) -> Bool { @relays > 5 }
-
-// A want is put to its own gauge and those below it: to all of them, unless there's a limit.
-data Spread { want: Want, gauges_left: Int? }
-
-// Returns this hour's requests. The neighbors are asked for all that they've measured so far, but
-// a reading isn't overdue until its water has arrived here and the gauge's patience has run out.
+// Returns this hour's requests. asking.stet says who is asked for what.
 pub fn Gauge.requests(edit self, now: Hour) -> List<Message> {
-  var round = Round { now }
-  needed = @logbook.entries.size - 1
-  for inflow in copy @station.inflows {
-    want = Want {
-      gauge: inflow.from,
-      first: @upstream.next_hour(inflow.from),
-      last: all_hours.last,
-    }
-
-    overdue = min(needed, now - inflow.travel - @patience)
-    _ = @ask(want, Demand { needed, overdue }, edit round)
-  }
-
-  // The gauges in between may never get a description, so its own gauge is asked for it too.
-  for gauge in @leads.undescribed {
-    if round.outbox.any(message => message.to == gauge) { continue }
-    request = Request { stations: [gauge], readings: [] }
-    round.outbox.push(Message { from: @station.id, to: gauge, body: :request(request) })
-  }
-
-  @asking = take round.asking
-  take round.outbox
-}
-
-// Asks for readings if the first is needed, and asks the gauges above too if theirs is silent.
-// Returns the wants that spread to the next gauge down.
-fn Gauge.ask(edit self, want: Want, demand: Demand, edit round: Round) -> List<Spread> {
-  gauge = want.gauge
-  @leads.note_want(want)
-  first_want = round.wants.size
-  var waited = 0, spreading = List<Spread>()
-  if want.first <= demand.needed {
-    wait = if @asking.get(gauge) is some(unmet) and want.first <= unmet.needed {
-      unmet
-    } else {
-      Wait { since: round.now, needed: demand.needed }
-    }
-
-    round.wants.push(want)
-    round.asking[gauge] = wait
-    waited = round.now - wait.since
-
-    // A far want spreads to one more gauge for each hour that it has gone unmet.
-    gauges_left: Int? = if demand.is_far() { waited } else { none }
-    if gauges_left != 0 { spreading.push(Spread { want, gauges_left }) }
-  }
-
-  spreading.append(@ask_above(want, demand, waited, edit round))
-
-  // As far as the first gauge that answers, each is asked for everything.
-  readings: List<Want> = if demand.relays == 0 {
-    round.wants[first_want..]
-  } else {
-    spreading.map(each => each.want)
-  }
-
-  if not readings.is_empty() or @wants_descriptions(demand) {
-    request = Request { stations: @leads.undescribed.keys(), readings }
-    round.outbox.push(Message { from: @station.id, to: gauge, body: :request(request) })
-  }
-
-  if demand.relays == 0 { return [] }
-  for edit each in spreading { each.gauges_left = each.gauges_left.map(count => count - 1) }
-  spreading.retain(each => each.gauges_left != 0)
-  spreading
-}
-
-fn Gauge.wants_descriptions(self, demand: Demand) -> Bool {
-  not @leads.undescribed.is_empty() and not demand.is_far()
-}
-
-// Asks for the readings that bridge over a gauge, in its gaps or because it doesn't answer.
-fn Gauge.ask_above(
-  edit self,
-  want: Want,
-  demand: Demand,
-  waited: Hour,
-  edit round: Round,
-) -> List<Spread> {
-  gauge = want.gauge
-  copied: read Transcript? = @upstream.logbooks.get(gauge)
-  last_gap = copied?.gaps.last()
-  measured = max(demand.measured, copied?.last_reading else -1)
-
-  // Even with no patience, one lost reply mustn't make every gauge that it spoke for seem dead.
-  is_answering = waited <= max(@patience, 3)
-  relays = demand.relays + if last_gap is not none and is_answering { 1 } else { 0 }
-
-  // A gauge that has only just been asked isn't silent, however old the hour is. Otherwise one
-  // silent neighbor would send requests all the way up the river.
-  is_unheard = want.first <= demand.overdue and waited >= @patience
-  last_silent = if is_unheard {
-    demand.overdue
-  } else {
-    min(last_gap else return [], demand.needed)
-  }
-
-  if last_silent <= @leads.bridged_to(gauge) and not @wants_descriptions(demand) { return [] }
-
-  first_want = round.wants.size
-  var spreading = List<Spread>()
-  inflows = copy (@upstream.stations.get(gauge) else return []).inflows
-  for inflow in inflows {
-    needed = last_silent - inflow.travel
-    above = Demand { needed, overdue: needed, measured: measured - inflow.travel, relays }
-
-    // Nothing past a gap is wanted, since gaps in that would lead further up the river too.
-    last = if is_unheard { want.last - inflow.travel } else { needed }
-    bridge = Want {
-      gauge: inflow.from,
-      first: @leads.first_to_bridge(@upstream, want, demand.measured, inflow),
-      last,
-    }
-
-    spreading.append(@ask(bridge, above, edit round))
-  }
-
-  if round.wants.size == first_want { @leads.note_bridged(gauge, last_silent) }
-  spreading
+  @asker.requests(@upstream, edit @leads, @logbook.entries.size - 1, now)
 }
 
 // Returns the reply, if the message calls for one.

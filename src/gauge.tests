@@ -5,7 +5,7 @@ import ./made_up { finished, made_up_faults, made_up_river, made_up_scenario }
 import ./network { Faults }
 import ./river_file
 import ./simulation { Scenario, Simulation }
-import ./station { Inflow, Window }
+import ./station { Inflow, Window, all_hours }
 
 // Three gauges in a line, an hour apart, each with two hours' patience.
 const dam = 0
