@@ -15,9 +15,10 @@
 // A description is wanted as soon as its gauge comes to light, since a gauge that falls silent
 // can't be bridged without one. It's asked of its own gauge, of each near gauge on the way up, and
 // of any other that's asked for readings.
+import ./hours { Hour, all_hours }
 import ./leads { Leads }
 import ./messages { Message, Request, Want }
-import ./station { GaugeId, Hour, Inflow, Station, all_hours }
+import ./station { GaugeId, Inflow, Station }
 import ./transcript { Transcript }
 import ./upstream { Upstream }
 

@@ -2,8 +2,9 @@
 import ./balance { Balance, Volume, total }
 import ./finding { find }
 import ./gauge { Gauge }
+import ./hours { Hour, Window }
 import ./route { Stop }
-import ./station { Hour, Station, Window }
+import ./station { Station }
 import ./stretch_rules { heard, is_traced, total_above }
 import ./upstream { Upstream }
 

@@ -1,6 +1,7 @@
 // What a gauge concludes about the stretch above it.
 import ./balance { Balance, Volume }
-import ./station { GaugeId, Hour, Station }
+import ./hours { Hour }
+import ./station { GaugeId, Station }
 import ./stretch_rules {
   is_traced, is_traced_at, passages, silent_among, sources_among, total_above,
 }

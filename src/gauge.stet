@@ -2,10 +2,11 @@
 import ./asking { Asker }
 import ./balance { Liters, Volume }
 import ./finding { Finding, Posting, find }
+import ./hours { Hour }
 import ./leads { Leads }
 import ./logbook { Excerpt, Logbook }
 import ./messages { Message, Reply, Request, Want }
-import ./station { GaugeId, Hour, Station }
+import ./station { GaugeId, Station }
 import ./upstream { Upstream }
 
 pub type Gauge {

@@ -1,11 +1,12 @@
 import random
 import ./balance { Balance }
 import ./finding { Stretch }
+import ./hours { Window, all_hours }
 import ./made_up { finished, made_up_faults, made_up_river, made_up_scenario }
 import ./network { Faults }
 import ./river_file
 import ./simulation { Scenario, Simulation }
-import ./station { Inflow, Window, all_hours }
+import ./station { Inflow }
 
 // Three gauges in a line, an hour apart, each with two hours' patience.
 const dam = 0

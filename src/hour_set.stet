@@ -1,5 +1,5 @@
 // A set of hours, which is quick to look in however many windows it was made from.
-import ./station { Hour, Window }
+import ./hours { Hour, Window }
 
 pub type HourSet { windows: List<Window> = [] }
   claim every window in @windows { window.first <= window.last }

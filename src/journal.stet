@@ -1,8 +1,8 @@
 // The table of postings, in the order that the gauges make them.
 import ./balance { Liters }
 import ./finding { Posting }
+import ./hours { Hour }
 import ./river { River }
-import ./station { Hour }
 import ./wording { subject, verdict_word, with_commas }
 
 const volume_titles: List<Text> = [

@@ -1,8 +1,9 @@
 // The gauges that have come to light above one gauge: where each is, and what's still lacking of
 // it.
+import ./hours { Hour }
 import ./logbook { Excerpt }
 import ./messages { Want }
-import ./station { GaugeId, Hour, Inflow, Station }
+import ./station { GaugeId, Inflow, Station }
 import ./upstream { Upstream }
 
 type Lead {

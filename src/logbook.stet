@@ -1,6 +1,6 @@
 // A gauge's own readings, hour by hour.
 import ./balance { Volume }
-import ./station { Hour, all_hours }
+import ./hours { Hour, all_hours }
 
 // An entry is none if the meter gave no reading in that hour.
 pub type Logbook { pub readonly entries: List<Volume?> = [], pub readonly last_gap: Hour? = none }

@@ -1,8 +1,9 @@
 // The losses of one stretch that an order rode, which are one line of its statement.
 import ./balance { Liters }
 import ./finding { Stretch }
+import ./hours { Hour }
 import ./sharing_rules { flagged_loss, is_stretch_at, rides, share_at, travel_to }
-import ./station { GaugeId, Hour }
+import ./station { GaugeId }
 import ./subtotal { Subtotal }
 import ./trip { Trip }
 import ./upstream { Upstream }

@@ -1,10 +1,11 @@
 import random
+import ./hours { Window }
 import ./made_up { finished, made_up_scenario }
 import ./model { Model }
 import ./model_losses
 import ./river_file
+import ./schedule { Rate }
 import ./simulation { Scenario }
-import ./station { Rate, Window }
 
 fn report_on(scenario: Scenario, seed: Int = 1) -> Text {
   report(scenario.river, finished(scenario, seed).gauges)

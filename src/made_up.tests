@@ -1,11 +1,12 @@
 // Random rivers and faults, for the tests of several modules.
 import random
+import ./hours { Hour, Window, all_hours }
 import ./model { Model }
 import ./network { Faults, Outage }
 import ./river { River, Site }
-import ./schedule { Schedule }
+import ./schedule { Rate, Schedule }
 import ./simulation { Scenario, Simulation }
-import ./station { GaugeId, Hour, Inflow, Rate, Station, Window, all_hours }
+import ./station { GaugeId, Inflow, Station }
 
 pub const run_hours = 24
 

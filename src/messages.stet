@@ -1,7 +1,8 @@
 // What gauges say to each other. Requests go upstream, since a gauge doesn't know who's below it,
 // and replies come back down. Nothing is acknowledged: a gauge keeps asking for what it lacks.
+import ./hours { Hour }
 import ./logbook { Excerpt }
-import ./station { GaugeId, Hour, Station }
+import ./station { GaugeId, Station }
 
 pub data Message { from: GaugeId, to: GaugeId, body: Body }
 pub type Body = request(Request) | reply(Reply)

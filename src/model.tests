@@ -2,8 +2,10 @@
 import ./balance { Liters }
 import ./finding { Finding }
 import ./gauge { Gauge }
+import ./hours { Hour }
 import ./river { River }
-import ./station { GaugeId, Hour, Rate }
+import ./schedule { Rate }
+import ./station { GaugeId }
 
 fn liters_in(rates: [Rate], hour: Hour) -> Liters {
   rates.filter(rate => rate.hours.first <= hour <= rate.hours.last).sum(rate => rate.liters)

@@ -1,8 +1,9 @@
 // A slow model of the statements, written from the ticket. It lists each hour's whole ride first,
 // and then settles the balances by the clock, where the program goes gauge by gauge.
+import ./hours { Hour }
 import ./made_up { OrderLine }
 import ./model { Model }
-import ./station { GaugeId, Hour }
+import ./station { GaugeId }
 
 // The bottom of a stretch, in one hour.
 pub data Place { gauge: GaugeId, hour: Hour }

@@ -1,9 +1,10 @@
 // What the command should print, written from README.md. It shares no wording with the program.
 import ./finding { Finding, Posting }
 import ./gauge { Gauge }
+import ./hours { Hour }
 import ./model { Figures, Model, figures_of }
 import ./river { River }
-import ./station { GaugeId, Hour }
+import ./station { GaugeId }
 
 fn verdict(figures: Figures?) -> Str {
   known = figures else return "unknown"

@@ -1,8 +1,9 @@
 // The simulated radio network, which loses, delays, repeats and reorders messages.
 import random
 import ./hour_set { HourSet }
+import ./hours { Hour, Window }
 import ./messages { Message }
-import ./station { GaugeId, Hour, Window }
+import ./station { GaugeId }
 
 pub type Percent = Int where 0 <= it <= 100
 

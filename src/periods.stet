@@ -1,7 +1,7 @@
 // Gathers a gauge's hourly findings into the periods that the final balances list.
 import ./balance { Balance, total }
 import ./finding { Finding }
-import ./station { Hour, Window }
+import ./hours { Hour, Window }
 
 // Hours in a row with the same stretch and verdict. If the finding is a balance, it's their total.
 pub data Period { hours: Window, finding: Finding }

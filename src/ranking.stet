@@ -1,8 +1,9 @@
 // Adds up the hourly balances that say "LOSS", stretch by stretch, and puts the worst first.
 import ./balance { Tolerance, Volume }
 import ./finding { Stretch, find }
+import ./hours { Hour }
 import ./sharing_rules { figure, flagged_loss, is_stretch_at }
-import ./station { GaugeId, Hour }
+import ./station { GaugeId }
 import ./stretch_rules { heard }
 import ./subtotal { Subtotal }
 import ./upstream { Upstream }

@@ -6,10 +6,11 @@ import ./delivery {
   unmeasured_hours, without_readings_on,
 }
 import ./gauge { Gauge }
-import ./releases { on_its_way, within_run }
+import ./hours { Window }
+import ./releases { on_its_way }
 import ./river { River }
 import ./route { Stop, follows_the_water, reached, route_from }
-import ./station { Station, Window }
+import ./station { Station }
 import ./stretch_rules { Passage, is_traced, passages, passages_at, passages_with, total_above }
 import ./upstream { Upstream }
 
@@ -105,7 +106,7 @@ pub proof fn no_hour_counts_twice(
   arrival: Window,
   hour: Int,
 ) {
-  claim if within_run(river, arrival) is some(hours) {
+  claim if river.within_run(arrival) is some(hours) {
     in_row = balanced_hours(known, gauge, hours.first, hours.last + 1).count(at => at == hour)
     unmeasured = if unmeasured_at(known, gauge, hours) is some(part) {
       part.hours.count(at => at == hour)

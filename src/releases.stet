@@ -6,9 +6,9 @@
 import ./balance { Liters }
 import ./delivery { Delivery, delivery_at, unmeasured_at, without_readings_on }
 import ./gauge { Gauge }
+import ./hours { Window }
 import ./river { River }
 import ./route { route_from }
-import ./station { Window }
 import ./upstream { Upstream }
 import ./wording {
   counted_line, discrepancy_text, hours_text, range_text, span, summary_row, verdict_word,
@@ -24,7 +24,7 @@ pub fn report(river: River, gauges: [Gauge]) -> Text {
     route = route_from(river, dam)
     known = without_readings_on(route, gauges)
     for release in site.releases {
-      hours = within_run(river, release.hours) else continue
+      hours = river.within_run(release.hours) else continue
       rate = with_commas(release.liters)
       text += "\nRelease of {rate} L an hour from {site.name}, {hours_text(hours)}\n"
       for stop in route {
@@ -40,15 +40,6 @@ pub fn report(river: River, gauges: [Gauge]) -> Text {
   }
 
   text
-}
-
-pub fn within_run(river: River, hours: Window) -> Window? {
-  claim every hour: Int {
-    (result is some(part) and part.has(hour)) == (hours.has(hour) and 0 <= hour < river.hours)
-  }
-
-  part = Window { first: max(hours.first, 0), last: min(hours.last, Int(river.hours) - 1) }
-  if part.first <= part.last { part } else { none }
 }
 
 // The part of a release that reaches a gauge after the run, and the hours in which it does.
@@ -72,7 +63,7 @@ pub fn on_its_way(river: River, hourly_liters: Size, arrival: Window) -> OnItsWa
 // A gauge's row, and the lines that give what it leaves out of its own hours.
 fn gauge_lines(river: River, known: Upstream, gauge: Gauge, arrival: Window) -> Text {
   name = river.sites[gauge.station.id].name
-  hours = within_run(river, arrival)
+  hours = river.within_run(arrival)
     else return summary_row("from hour {arrival.first}", "unknown", "{name} gets it after the run")
 
   var text = measured_lines(name, hours, delivery_at(known, gauge, hours))

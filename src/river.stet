@@ -3,8 +3,9 @@
 import random
 import ./balance { Liters }
 import ./hour_set { HourSet }
-import ./schedule { Schedule }
-import ./station { GaugeId, Hour, Rate, Station, Window }
+import ./hours { Hour, Window }
+import ./schedule { Rate, Schedule }
+import ./station { GaugeId, Station }
 
 // A gauge, and what happens in the stretch just above it.
 pub data Site {
@@ -39,6 +40,15 @@ pub spec fn River.never_forks(self) -> Bool {
         every inflow in site.station.inflows { not earlier.station.is_fed_by(inflow.from) }
       }
   }
+}
+
+pub fn River.within_run(self, hours: Window) -> Window? {
+  claim every hour: Int {
+    (result is some(part) and part.has(hour)) == (hours.has(hour) and 0 <= hour < @hours)
+  }
+
+  part = Window { first: max(hours.first, 0), last: min(hours.last, Int(@hours) - 1) }
+  if part.first <= part.last { part } else { none }
 }
 
 pub data RunsDry { gauge: GaugeId, hour: Hour }

@@ -1,5 +1,6 @@
+import ./hours { all_hours }
 import ./made_up { made_up_scenario }
-import ./station { Inflow, all_hours }
+import ./station { Inflow }
 
 fn during(first: Hour, last: Hour, liters: Size) -> List<Rate> {
   [Rate { liters, hours: Window { first, last } }]

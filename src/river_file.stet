@@ -1,10 +1,11 @@
 // Reads a river file, which describes a made-up river and its faults. README.md gives the format.
+import ./hours { Window, all_hours }
 import ./network { Percent }
 import ./river { Order, River, Site }
 import ./route { route_from }
-import ./schedule { Schedule }
+import ./schedule { Rate, Schedule }
 import ./simulation { Scenario }
-import ./station { GaugeId, Inflow, Rate, Station, Window, all_hours }
+import ./station { GaugeId, Inflow, Station }
 
 // The line is none if the mistake is something that the whole file lacks.
 pub data BadFile { line: Int?, message: Text }

@@ -1,6 +1,7 @@
 // The way that a release takes, from its dam to the river's mouth.
+import ./hours { Hour }
 import ./river { River }
-import ./station { GaugeId, Hour }
+import ./station { GaugeId }
 
 // A gauge below a release, and the whole travel time to it.
 pub data Stop { gauge: GaugeId, travel: Hour }

@@ -1,7 +1,14 @@
 // The liters that some rates come to in each hour. The hours of the run are worked out once, so
 // that they're quick to look up however many rates there are.
 import ./balance { Liters }
-import ./station { Hour, Rate, Window, all_hours }
+import ./hours { Hour, Window, all_hours }
+
+// So many liters in each hour of a window.
+pub data Rate { liters: Size, hours: Window }
+
+pub spec fn Rate.liters_in(self, hour: Int) -> Int {
+  if @hours.first <= hour and hour <= @hours.last { @liters } else { 0 }
+}
 
 // The lists are shared, since every gauge gets a copy of the withdrawals of those above it.
 pub type Schedule { pub readonly rates: Frozen<List<Rate>>, hourly: Frozen<List<Liters>> }

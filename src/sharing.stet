@@ -1,6 +1,7 @@
 // Follows each hour of every order down the river, a gauge at a time, and shares out the losses.
 import ./balance { Balance, Liters }
 import ./finding { Finding, find }
+import ./hours { Hour }
 import ./loss {
   Loss, Losses, a_losing_hour_adds_to_its_line, other_hours_add_nothing, rides_a_loss,
 }
@@ -8,7 +9,7 @@ import ./sharing_rules {
   aboard, all_aboard, figure, flagged_loss, has_balance, is_checked_above, is_pumped_above,
   is_stretch_at, left_above, portion, share_at,
 }
-import ./station { GaugeId, Hour }
+import ./station { GaugeId }
 import ./stretch_rules { heard }
 import ./trip { Trip }
 import ./upstream { Upstream }

@@ -2,9 +2,9 @@
 import random
 import ./finding { Posting }
 import ./gauge { Gauge }
+import ./hours { Hour }
 import ./network { Faults, Network }
 import ./river { Hydrograph, Meter, River }
-import ./station { Hour }
 
 pub data Scenario {
   river: River,

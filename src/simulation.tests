@@ -1,10 +1,11 @@
 // Runs whole rivers, and compares what the gauges find with the model.
 import ./finding { Finding }
+import ./hours { Window, all_hours }
 import ./made_up { finished, made_up_faults, made_up_river, made_up_scenario, run_hours }
 import ./model { Model, Tally }
 import ./network { Percent }
 import ./river_file
-import ./station { GaugeId, Window, all_hours }
+import ./station { GaugeId }
 
 fn Simulation.model(self) -> Model { Model { river: @river, gauges: @gauges } }
 

@@ -1,24 +1,8 @@
 // All that a gauge knows when it's switched on.
+import ./hours { Hour }
 import ./schedule { Schedule }
 
 pub type GaugeId = Size
-
-// Hours are counted from 0, when the gauges are switched on.
-pub type Hour = Int
-
-pub data Window { first: Hour, last: Hour }
-
-// This includes the hours before 0, so that the river is already flowing when a run starts.
-pub const all_hours = Window { first: Int.min_value(), last: Int.max_value() }
-
-pub fn Window.has(self, hour: Hour) -> Bool { @first <= hour <= @last }
-
-// So many liters in each hour of a window.
-pub data Rate { liters: Size, hours: Window }
-
-pub spec fn Rate.liters_in(self, hour: Int) -> Int {
-  if @hours.first <= hour and hour <= @hours.last { @liters } else { 0 }
-}
 
 // An upstream neighbor, and the hours that water takes to come from it.
 pub data Inflow { from: GaugeId, travel: u32 }

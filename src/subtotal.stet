@@ -1,6 +1,6 @@
 // The liters and the hours of one line of a statement, or of the list of losses.
 import ./balance { Liters }
-import ./station { Hour, Window }
+import ./hours { Hour, Window }
 
 pub data Subtotal {
   liters: Liters = 0,

@@ -1,8 +1,8 @@
 // One gauge's copy of another's logbook. It skips the hours that it had no need to ask for.
 import ./balance { Volume }
 import ./hour_set { HourSet }
+import ./hours { Hour }
 import ./logbook { Excerpt }
-import ./station { Hour }
 
 // The gaps are kept as windows, since a gauge copies those of every failed meter that it bridges.
 pub type Transcript {

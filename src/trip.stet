@@ -1,8 +1,8 @@
 // When an order's water leaves its dam during the run, and when it passes each gauge below.
-import ./releases { within_run }
+import ./hours { Hour, Window }
 import ./river { Order, River }
 import ./route { route_from }
-import ./station { GaugeId, Hour, Window }
+import ./station { GaugeId }
 
 pub data Trip {
   order: Order,
@@ -15,7 +15,7 @@ pub fn Trip.hour_count(self) -> Size { @leaving.last - @leaving.first + 1 }
 
 // Returns none if the order only leaves after the run.
 pub fn trip_of(river: River, order: Order) -> Trip? {
-  leaving = try within_run(river, order.leaving)
+  leaving = try river.within_run(order.leaving)
   travel = Map.of(route_from(river, order.dam), stop => (stop.gauge, stop.travel))
   Trip { order, leaving, travel }
 }

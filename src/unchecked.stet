@@ -1,6 +1,7 @@
 // Finds the hours of each stretch that no balance holds, in which a loss would go unnoticed.
+import ./hours { Hour }
 import ./sharing_rules { has_balance }
-import ./station { GaugeId, Hour, Station }
+import ./station { GaugeId, Station }
 import ./stretch_rules { Passage, heard, passages, passages_with }
 import ./upstream { Upstream }
 

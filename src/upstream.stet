@@ -3,8 +3,9 @@
 // An account is always worked out afresh from what's known. Nothing is added to a running total
 // when a message arrives, so a repeated or late message can't count twice.
 import ./balance { Liters, Volume }
+import ./hours { Hour }
 import ./logbook { Excerpt }
-import ./station { GaugeId, Hour, Station }
+import ./station { GaugeId, Station }
 import ./stretch_rules {
   heard, is_traced, is_traced_at, passages, passages_at, passages_with, silent_among, sources_among,
   total_above, total_at, total_with,

@@ -1,5 +1,6 @@
-import ./schedule { Schedule }
-import ./station { Inflow, Rate, Window }
+import ./hours { Window }
+import ./schedule { Rate, Schedule }
+import ./station { Inflow }
 
 // The dam and the creek join at the mill, which is above the weir.
 const dam = 0

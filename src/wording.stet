@@ -1,8 +1,9 @@
 // How volumes, verdicts and stretches are written for the user.
 import ./balance { Liters, Verdict, Volume }
 import ./finding { Finding, Stretch }
+import ./hours { Hour, Window }
 import ./river { River }
-import ./station { GaugeId, Hour, Station, Window }
+import ./station { GaugeId, Station }
 
 pub fn with_commas(liters: Liters) -> Text {
   if liters < 0 { return "-" + with_commas(-liters) }
