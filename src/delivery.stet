@@ -1,11 +1,11 @@
 // What reached a gauge below a release, over several hours.
 import ./balance { Balance, Volume, total }
+import ./collected { logged, logged_liters, logged_tolerance }
 import ./finding { find }
 import ./gauge { Gauge }
 import ./hours { Hour, Window }
-import ./route { Stop }
 import ./station { Station }
-import ./stretch_rules { heard, is_traced, total_above }
+import ./stretch_rules { is_traced, total_above }
 import ./upstream { Upstream }
 
 pub data Delivery {
@@ -16,59 +16,6 @@ pub data Delivery {
 
 // The hours that are a loss when judged alone, though the whole isn't, and the total of just those.
 pub data HiddenLoss { hours: List<Hour>, sum: Balance }
-
-// What a gauge's own meter showed in an hour, if anything.
-pub spec fn logged(gauge: Gauge, hour: Int) -> Volume? {
-  if 0 <= hour < gauge.logbook.entries.size { gauge.logbook.entries[hour] } else { none }
-}
-
-pub spec fn logged_liters(gauge: Gauge, hour: Int) -> Int { logged(gauge, hour)?.liters else 0 }
-
-pub spec fn logged_tolerance(gauge: Gauge, hour: Int) -> Int {
-  logged(gauge, hour)?.tolerance else 0
-}
-
-// All that the gauges know between them, but for the readings of those on a release's route.
-pub fn without_readings_on(route: [Stop], gauges: [Gauge]) -> Upstream {
-  claim every stop in route { not result.logbooks.has(stop.gauge) }
-  claim every id: Size, hour: Int {
-    heard(result, id, hour)
-      == if id < gauges.size and not route.any(stop => stop.gauge == id) {
-        logged(gauges[id], hour)
-      } else {
-        none
-      }
-  }
-
-  claim if every id, gauge in gauges { gauge.station.id == id } {
-    every id: Size { result.stations.get(id) == gauges.get(id)?.station }
-  }
-
-  on_route = Set.of(route.map(stop => stop.gauge))
-  var known = Upstream()
-  for id, gauge in gauges {
-    invariant every other: Size {
-      if known.logbooks.has(other) { other < id and not on_route.has(other) }
-    }
-
-    invariant every other: Size, hour: Int {
-      heard(known, other, hour)
-        == if other < id and not on_route.has(other) { logged(gauges[other], hour) } else { none }
-    }
-
-    invariant if every at, each in gauges { each.station.id == at } {
-      every other: Size {
-        known.stations.get(other) == gauges[..id].get(other)?.station
-      }
-    }
-
-    known.add_station(gauge.station)
-    if on_route.has(id) { continue }
-    if gauge.logbook.excerpt(0) is some(readings) { known.add_excerpt(id, readings) }
-  }
-
-  known
-}
 
 // The hours in `first..end` for which the gauge has a reading, and so has every branch above it.
 pub spec fn balanced_hours(known: Upstream, gauge: Gauge, first: Int, end: Int) -> [Int] {

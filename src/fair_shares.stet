@@ -1,9 +1,8 @@
 // Proves that the rules for sharing losses can't wrong a buyer.
+import ./balance_rules { figure, flagged_loss }
 import ./outcome { outcome_of }
 import ./sharing { Shipment }
-import ./sharing_rules {
-  aboard, all_aboard, figure, flagged_loss, left_above, portion, rides, share_at, travel_to,
-}
+import ./sharing_rules { aboard, all_aboard, left_above, portion, rides, share_at, travel_to }
 import ./station { Station }
 import ./stretch_rules { Column, heard, total_with }
 import ./trip { Trip }

@@ -2,7 +2,7 @@
 //
 // Like the statements, it's made from the gauges' own logbooks, and mustn't use their ledgers.
 import ./balance { Volume }
-import ./delivery { without_readings_on }
+import ./collected { every_logbook }
 import ./gauge { Gauge }
 import ./ranking { Line, Ranking, rank }
 import ./river { River }
@@ -14,12 +14,12 @@ import ./wording {
 }
 
 pub fn report(river: River, gauges: [Gauge]) -> Text {
-  every_logbook = without_readings_on([], gauges)
-  worst_first(river, every_logbook) + not_checked(river, every_logbook)
+  known = every_logbook(gauges)
+  worst_first(river, known) + not_checked(river, known)
 }
 
-fn worst_first(river: River, every_logbook: Upstream) -> Text {
-  Ranking { lines, total } = rank(every_logbook, river.hours)
+fn worst_first(river: River, known: Upstream) -> Text {
+  Ranking { lines, total } = rank(known, river.hours)
   if lines.is_empty() { return "No loss was flagged\n" }
 
   var text = "Losses, worst first\n"
@@ -34,9 +34,9 @@ fn row(river: River, line: Line) -> Text {
   counted_line(hours, line.missing.hour_count, verdict_word(:loss), details)
 }
 
-fn not_checked(river: River, every_logbook: Upstream) -> Text {
+fn not_checked(river: River, known: Upstream) -> Text {
   var rows = ""
-  for gauge, hours in unchecked_hours(every_logbook, river.hours) {
+  for gauge, hours in unchecked_hours(known, river.hours) {
     station = river.sites[gauge].station
     if station.inflows.is_empty() { continue }  // A headwater has no stretch above it.
     if never_balanced_row(river, station) is some(line) { rows += line }

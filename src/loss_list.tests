@@ -63,8 +63,7 @@ test "with exact meters, each line has the leak, and the total is never more tha
   }
 
   scenario.river.sites[leaky].leaks = [Rate { liters: 100, hours: Window { first: 5, last: 14 } }]
-  every_logbook = without_readings_on([], finished(scenario, seed).gauges)
-  ranking = rank(every_logbook, scenario.river.hours)
+  ranking = rank(every_logbook(finished(scenario, seed).gauges), scenario.river.hours)
   expect ranking.lines.all(line => line.bottom == leaky or line.stretch.bridged.has(leaky))
   expect ranking.total.liters <= 1000
 }

@@ -1,10 +1,9 @@
 // Adds up the hourly balances that say "LOSS", stretch by stretch, and puts the worst first.
 import ./balance { Tolerance, Volume }
+import ./balance_rules { flagged_loss, flagged_tolerance, is_stretch_at }
 import ./finding { Stretch, find }
 import ./hours { Hour }
-import ./sharing_rules { figure, flagged_loss, is_stretch_at }
 import ./station { GaugeId }
-import ./stretch_rules { heard }
 import ./subtotal { Subtotal }
 import ./upstream { Upstream }
 
@@ -17,12 +16,6 @@ pub data Line {
 }
 
 pub data Ranking { lines: List<Line>, total: Volume }
-
-// The combined tolerances of an hour's balance if it says "LOSS", and otherwise 0.
-pub spec fn flagged_tolerance(known: Upstream, gauge: Size, hour: Int) -> Int {
-  if flagged_loss(known, gauge, hour) == 0 { return 0 }
-  figure(known, :tolerance, gauge, hour) + (heard(known, gauge, hour)?.tolerance else 0)
-}
 
 // The hours before `end` in which the balance at a gauge is of this stretch, and says "LOSS".
 pub spec fn flagged_hours(known: Upstream, bottom: Size, stretch: Stretch, end: Int) -> [Int] {

@@ -1,8 +1,8 @@
 // Proves that the list of losses sends no inspector to the wrong place. As in conservation.stet,
 // `flow(gauge, hour)` is the volume that really passed a gauge.
+import ./balance_rules { flagged_loss, flagged_tolerance, has_balance }
 import ./conservation { are_meters_honest, lost_in_stretch, the_expected_range_is_true }
-import ./ranking { Line, flagged_hours, flagged_tolerance }
-import ./sharing_rules { flagged_loss, has_balance }
+import ./ranking { Line, flagged_hours }
 import ./station { Station }
 import ./upstream { Upstream }
 

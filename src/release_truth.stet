@@ -1,10 +1,8 @@
 // Proves that a trader can act on a release's figures. As in conservation.stet, `flow(gauge, hour)`
 // is the volume that really passed a gauge.
+import ./collected { logged, logged_liters, logged_tolerance, without_readings_on }
 import ./conservation { are_meters_honest, lost_in_stretch, the_expected_range_is_true }
-import ./delivery {
-  balanced_hours, delivery_at, logged, logged_liters, logged_tolerance, losing_hours, unmeasured_at,
-  unmeasured_hours, without_readings_on,
-}
+import ./delivery { balanced_hours, delivery_at, losing_hours, unmeasured_at, unmeasured_hours }
 import ./gauge { Gauge }
 import ./hours { Window }
 import ./releases { on_its_way }

@@ -4,7 +4,8 @@
 // further up. These start from the dam, by bridging over every gauge on the way as if it were
 // silent. They're made after the run, from the gauges' logbooks.
 import ./balance { Liters }
-import ./delivery { Delivery, delivery_at, unmeasured_at, without_readings_on }
+import ./collected { without_readings_on }
+import ./delivery { Delivery, delivery_at, unmeasured_at }
 import ./gauge { Gauge }
 import ./hours { Window }
 import ./river { River }

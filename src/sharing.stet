@@ -1,13 +1,13 @@
 // Follows each hour of every order down the river, a gauge at a time, and shares out the losses.
 import ./balance { Balance, Liters }
+import ./balance_rules { figure, flagged_loss, has_balance, is_stretch_at }
+import ./borne_losses {
+  BorneLoss, BorneLosses, a_losing_hour_adds_to_its_line, other_hours_add_nothing, rides_a_loss,
+}
 import ./finding { Finding, find }
 import ./hours { Hour }
-import ./loss {
-  Loss, Losses, a_losing_hour_adds_to_its_line, other_hours_add_nothing, rides_a_loss,
-}
 import ./sharing_rules {
-  aboard, all_aboard, figure, flagged_loss, has_balance, is_checked_above, is_pumped_above,
-  is_stretch_at, left_above, portion, share_at,
+  aboard, all_aboard, is_checked_above, is_pumped_above, left_above, portion, share_at,
 }
 import ./station { GaugeId }
 import ./stretch_rules { heard }
@@ -23,8 +23,8 @@ pub data Parcel {
 
 pub data Shipment {
   trip: Trip,
-  parcels: List<Parcel>,    // in the order that they leave
-  losses: List<Loss> = [],  // by bottom gauge, and then by first hour
+  parcels: List<Parcel>,         // in the order that they leave
+  losses: List<BorneLoss> = [],  // by bottom gauge, and then by first hour
 }
 
 // One hour's finding at a gauge, and what's left of all the orders that come to it then.
@@ -195,7 +195,7 @@ fn Shipment.ride(
   claim identical(@trip, old @trip) and @is_whole() and @has_come_to(known, trips, gauge + 1)
 
   travel = @trip.travel.get(gauge) else return
-  var losses = Losses { bottom: gauge }
+  var losses = BorneLosses { bottom: gauge }
   for at, edit parcel in @parcels {
     invariant @parcels.size == (old @parcels).size
     invariant every index, each in @parcels {

@@ -3,7 +3,7 @@
 // Statements are made after the run, from the gauges' own logbooks. They mustn't use the ledgers,
 // which depend on the radios.
 import ./buyers { Totals }
-import ./delivery { without_readings_on }
+import ./collected { every_logbook }
 import ./gauge { Gauge }
 import ./outcome { Outcome, outcome_of }
 import ./river { River }
@@ -16,9 +16,8 @@ pub fn report(river: River, gauges: [Gauge]) -> Text {
   trips = river.orders.filter_map(order => trip_of(river, order))
   if trips.is_empty() { return "" }
 
-  every_logbook = without_readings_on([], gauges)
   var text = "", buyers = Map<Text, Totals>()
-  for shipment in ship(every_logbook, trips) {
+  for shipment in ship(every_logbook(gauges), trips) {
     outcome = outcome_of(shipment, river.hours)
     text += statement(river, shipment, outcome)
     buyers.get_or_insert(shipment.trip.order.buyer, Totals()).add(shipment, outcome)

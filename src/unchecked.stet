@@ -1,6 +1,6 @@
 // Finds the hours of each stretch that no balance holds, in which a loss would go unnoticed.
+import ./balance_rules { has_balance }
 import ./hours { Hour }
-import ./sharing_rules { has_balance }
 import ./station { GaugeId, Station }
 import ./stretch_rules { Passage, heard, passages, passages_with }
 import ./upstream { Upstream }

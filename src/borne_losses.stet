@@ -1,14 +1,15 @@
 // The losses of one stretch that an order rode, which are one line of its statement.
 import ./balance { Liters }
+import ./balance_rules { flagged_loss, is_stretch_at }
 import ./finding { Stretch }
 import ./hours { Hour }
-import ./sharing_rules { flagged_loss, is_stretch_at, rides, share_at, travel_to }
+import ./sharing_rules { rides, share_at, travel_to }
 import ./station { GaugeId }
 import ./subtotal { Subtotal }
 import ./trip { Trip }
 import ./upstream { Upstream }
 
-pub data Loss {
+pub data BorneLoss {
   bottom: GaugeId,
   stretch: Stretch,
   borne: Subtotal = Subtotal {},  // the order's shares
@@ -35,7 +36,13 @@ spec fn losing_rides(
 }
 
 // It sums exactly those hours, and there's at least one.
-pub spec fn Loss.is_true_to(self, known: Upstream, trips: [Trip], trip: Trip, count: Int) -> Bool {
+pub spec fn BorneLoss.is_true_to(
+  self,
+  known: Upstream,
+  trips: [Trip],
+  trip: Trip,
+  count: Int,
+) -> Bool {
   opaque
 
   hours = losing_rides(known, trip, @bottom, @stretch, count)
@@ -46,9 +53,9 @@ pub spec fn Loss.is_true_to(self, known: Upstream, trips: [Trip], trip: Trip, co
 }
 
 // An order's losses in the stretches that end at one gauge, in the order of their first hours.
-pub data Losses { bottom: GaugeId, by_stretch: Map<Stretch, Loss> = Map() }
+pub data BorneLosses { bottom: GaugeId, by_stretch: Map<Stretch, BorneLoss> = Map() }
 
-pub spec fn Losses.are_true_to(
+pub spec fn BorneLosses.are_true_to(
   self,
   known: Upstream,
   trips: [Trip],
@@ -68,22 +75,22 @@ pub spec fn Losses.are_true_to(
   }
 }
 
-pub fn Losses.add(edit self, stretch: Stretch, hour: Hour, share: Liters, missing: Liters) {
+pub fn BorneLosses.add(edit self, stretch: Stretch, hour: Hour, share: Liters, missing: Liters) {
   claim @has_one_more(old self, stretch, hour, share, missing)
   claim @borne() == (old self).borne() + share
 
   bottom = @bottom
-  edit loss = @by_stretch.get_or_insert_by(stretch, () => Loss { bottom, stretch })
+  edit loss = @by_stretch.get_or_insert_by(stretch, () => BorneLoss { bottom, stretch })
   loss.borne.add(hour, share)
   loss.missing += missing
 }
 
-pub spec fn Losses.borne(self) -> Int { @by_stretch.values().sum(loss => loss.borne.liters) }
+pub spec fn BorneLosses.borne(self) -> Int { @by_stretch.values().sum(loss => loss.borne.liters) }
 
 // One hour has been added to this stretch's line, and the other lines are as they were.
-pub spec fn Losses.has_one_more(
+pub spec fn BorneLosses.has_one_more(
   self,
-  before: Losses,
+  before: BorneLosses,
   stretch: Stretch,
   hour: Int,
   share: Int,
@@ -92,7 +99,7 @@ pub spec fn Losses.has_one_more(
   opaque
 
   now = @by_stretch.get(stretch) else return false
-  was = before.by_stretch.get(stretch) else Loss { bottom: @bottom, stretch }
+  was = before.by_stretch.get(stretch) else BorneLoss { bottom: @bottom, stretch }
   span = now.borne.hours else return false
   @bottom == before.bottom
     and now.bottom == was.bottom
@@ -108,8 +115,8 @@ pub spec fn Losses.has_one_more(
 }
 
 pub proof fn a_losing_hour_adds_to_its_line(
-  before: Losses,
-  after: Losses,
+  before: BorneLosses,
+  after: BorneLosses,
   stretch: Stretch,
   known: Upstream,
   trips: [Trip],
@@ -154,7 +161,7 @@ pub proof fn a_losing_hour_adds_to_its_line(
 }
 
 pub proof fn other_hours_add_nothing(
-  losses: Losses,
+  losses: BorneLosses,
   known: Upstream,
   trips: [Trip],
   trip: Trip,
