@@ -47,7 +47,7 @@ pub spec fn BorneLoss.is_true_to(
 
   hours = losing_rides(known, trip, @bottom, @stretch, count)
   hours.size > 0
-    and @borne.counts(hours)
+    and @borne.hours.are(hours)
     and @borne.liters == hours.sum(hour => share_at(known, trips, trip, @bottom, hour))
     and @missing == hours.sum(hour => flagged_loss(known, @bottom, hour))
 }
@@ -100,14 +100,14 @@ pub spec fn BorneLosses.has_one_more(
 
   now = @by_stretch.get(stretch) else return false
   was = before.by_stretch.get(stretch) else BorneLoss { bottom: @bottom, stretch }
-  span = now.borne.hours else return false
+  span = now.borne.hours.span else return false
   @bottom == before.bottom
     and now.bottom == was.bottom
     and now.stretch == was.stretch
     and now.missing == was.missing + missing
     and now.borne.liters == was.borne.liters + share
-    and now.borne.hour_count == was.borne.hour_count + 1
-    and span.first == (was.borne.hours?.first else hour)
+    and now.borne.hours.count == was.borne.hours.count + 1
+    and span.first == (was.borne.hours.span?.first else hour)
     and span.last == hour
     and every other: Stretch {
       other == stretch or @by_stretch.get(other) == before.by_stretch.get(other)

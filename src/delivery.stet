@@ -1,9 +1,10 @@
 // What reached a gauge below a release, over several hours.
 import ./balance { Balance, Volume, total }
 import ./collected { logged, logged_liters, logged_tolerance }
+import ./counted_hours { CountedHours }
 import ./finding { find }
 import ./gauge { Gauge }
-import ./hours { Hour, Window }
+import ./hours { Window }
 import ./station { Station }
 import ./stretch_rules { is_traced, total_above }
 import ./upstream { Upstream }
@@ -15,7 +16,7 @@ pub data Delivery {
 }
 
 // The hours that are a loss when judged alone, though the whole isn't, and the total of just those.
-pub data HiddenLoss { hours: List<Hour>, sum: Balance }
+pub data HiddenLoss { hours: CountedHours, sum: Balance }
 
 // The hours in `first..end` for which the gauge has a reading, and so has every branch above it.
 pub spec fn balanced_hours(known: Upstream, gauge: Gauge, first: Int, end: Int) -> [Int] {
@@ -55,20 +56,21 @@ pub fn delivery_at(known: Upstream, gauge: Gauge, hours: Window) -> Delivery {
   claim (result.hidden_loss is not none)
     == (losing.size > 0 and result.whole.deserved_verdict() is not :loss)
   claim if result.hidden_loss is some(loss) {
-    loss.hours == losing
+    loss.hours.are(losing)
       and adds_up(loss.sum, known, gauge, losing)
       and loss.sum.deserved_verdict() is :loss
   }
 
-  var hourly = List<Balance>(), losses = List<Balance>(), loss_hours = List<Hour>()
+  var hourly = List<Balance>(), losses = List<Balance>(), loss_hours = CountedHours {}
   for hour in hours.first..hours.last + 1 {
     spec done = balanced_hours(known, gauge, hours.first, hour)
+    spec lost = losing_hours(known, gauge, hours.first, hour)
 
     invariant hourly.size == done.size
     invariant every at, each in hourly { adds_up(each, known, gauge, [done[at]]) }
-    invariant loss_hours == losing_hours(known, gauge, hours.first, hour)
-    invariant losses.size == loss_hours.size
-    invariant every at, each in losses { adds_up(each, known, gauge, [loss_hours[at]]) }
+    invariant loss_hours.are(lost)
+    invariant losses.size == lost.size
+    invariant every at, each in losses { adds_up(each, known, gauge, [lost[at]]) }
     invariant every each in losses { each.deserved_verdict() is :loss }
 
     finding = find(known, gauge.station, hour, gauge.logbook.entries[hour])
@@ -76,7 +78,7 @@ pub fn delivery_at(known: Upstream, gauge: Gauge, hours: Window) -> Delivery {
     hourly.push(balance)
     if balance.verdict() is :loss {
       losses.push(balance)
-      loss_hours.push(hour)
+      loss_hours.add(hour)
     }
   }
 
@@ -108,7 +110,7 @@ proof fn hours_add_up(hourly: [Balance], known: Upstream, gauge: Gauge, hours: [
 }
 
 // What should have reached a gauge in the hours that lack nothing but its own reading.
-pub data Unmeasured { hours: List<Hour>, expected: Volume }
+pub data Unmeasured { hours: CountedHours, expected: Volume }
 
 // The hours in `first..end` for which every branch above the gauge has a reading, but it has none.
 pub spec fn unmeasured_hours(known: Upstream, gauge: Gauge, first: Int, end: Int) -> [Int] {
@@ -128,20 +130,21 @@ pub fn unmeasured_at(known: Upstream, gauge: Gauge, hours: Window) -> Unmeasured
   spec wanted = unmeasured_hours(known, gauge, hours.first, hours.last + 1)
   claim (result is not none) == (wanted.size > 0)
   claim if result is some(part) {
-    part.hours == wanted and is_due_in(part.expected, known, gauge.station, wanted)
+    part.hours.are(wanted) and is_due_in(part.expected, known, gauge.station, wanted)
   }
 
-  var counted = List<Hour>(), expected = Volume.zero()
+  var counted = CountedHours {}, expected = Volume.zero()
   for hour in hours.first..hours.last + 1 {
-    invariant counted == unmeasured_hours(known, gauge, hours.first, hour)
-    invariant is_due_in(expected, known, gauge.station, counted)
+    spec done = unmeasured_hours(known, gauge, hours.first, hour)
+
+    invariant counted.are(done) and is_due_in(expected, known, gauge.station, done)
 
     if gauge.logbook.entries[hour] is not none { continue }
     account = known.arriving(gauge.station, hour) else continue
     due = Volume { ..account.inflow, liters: account.inflow.liters - account.withdrawn }
     expected = expected.plus(due)
-    counted.push(hour)
+    counted.add(hour)
   }
 
-  if counted.is_empty() { none } else { Unmeasured { hours: counted, expected } }
+  if counted.count == 0 { none } else { Unmeasured { hours: counted, expected } }
 }

@@ -78,9 +78,9 @@ pub proof fn no_figure_is_negative(
   require shipment.is_whole() and shipment.has_come_to(known, trips, known.stations.size)
 
   claim shipment.losses.sum(loss => loss.borne.liters) >= 0
-  claim outcome_of(shipment, run_hours).arrived.liters >= 0
-  claim outcome_of(shipment, run_hours).unchecked.liters >= 0
-  claim outcome_of(shipment, run_hours).on_its_way.liters >= 0
+  claim if outcome_of(shipment, run_hours) returns outcome {
+    outcome.arrived.liters >= 0 and outcome.unchecked.liters >= 0 and outcome.on_its_way.liters >= 0
+  }
 
   spec trip = shipment.trip
   prove every at, parcel in shipment.parcels { 0 <= parcel.left <= trip.order.liters } by {

@@ -9,8 +9,7 @@ import ./river { River }
 import ./unchecked { unchecked_hours }
 import ./upstream { Upstream }
 import ./wording {
-  counted_line, discrepancy_text, never_balanced_row, own_stretch_text, span, stretch_text,
-  verdict_word,
+  counted_line, discrepancy_text, never_balanced_row, own_stretch_text, stretch_text, verdict_word,
 }
 
 pub fn report(river: River, gauges: [Gauge]) -> Text {
@@ -28,10 +27,9 @@ fn worst_first(river: River, known: Upstream) -> Text {
 }
 
 fn row(river: River, line: Line) -> Text {
-  hours = line.missing.hours else panic("every line has an hour")
   missing = Volume { liters: line.missing.liters, tolerance: line.tolerance }
   details = "{stretch_text(river, line.stretch, line.bottom)}: {discrepancy_text(missing)}"
-  counted_line(hours, line.missing.hour_count, verdict_word(:loss), details)
+  counted_line(line.missing.hours, verdict_word(:loss), details)
 }
 
 fn not_checked(river: River, known: Upstream) -> Text {
@@ -40,8 +38,7 @@ fn not_checked(river: River, known: Upstream) -> Text {
     station = river.sites[gauge].station
     if station.inflows.is_empty() { continue }  // A headwater has no stretch above it.
     if never_balanced_row(river, station) is some(line) { rows += line }
-    if hours.is_empty() { continue }
-    rows += counted_line(span(hours), hours.size, "unknown", own_stretch_text(river, station))
+    rows += counted_line(hours, "unknown", own_stretch_text(river, station))
   }
 
   if rows.is_empty() { "" } else { "\nNot checked\n" + rows }

@@ -32,7 +32,7 @@ spec fn gathers(
   count: Int,
 ) -> Bool {
   own = range_list(0, count).filter(at => fate_of(shipment, run_hours, at) == fate)
-  line.counts(own.map(at => arrival(shipment, at)))
+  line.hours.are(own.map(at => arrival(shipment, at)))
     and line.liters == own.sum(at => shipment.parcels.get(at)?.left else 0)
 }
 

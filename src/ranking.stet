@@ -28,7 +28,7 @@ pub spec fn flagged_hours(known: Upstream, bottom: Size, stretch: Stretch, end: 
 pub spec fn Line.is_true_to(self, known: Upstream, end: Int) -> Bool {
   hours = flagged_hours(known, @bottom, @stretch, end)
   hours.size > 0
-    and @missing.counts(hours)
+    and @missing.hours.are(hours)
     and @missing.liters == hours.sum(hour => flagged_loss(known, @bottom, hour))
     and @tolerance == hours.sum(hour => flagged_tolerance(known, @bottom, hour))
 }

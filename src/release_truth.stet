@@ -55,10 +55,12 @@ pub proof fn hourly_losses_tell_the_truth(
   }
 
   spec lost = lost_in_stretch(known, flow, station, hour)
+  spec losing = losing_hours(known, gauge, hours.first, hours.last + 1)
   claim if delivery_at(known, gauge, hours) returns delivery
       and delivery.hidden_loss is some(loss) {
-    loss.sum.missing().covers(loss.hours.sum(at => lost_in_stretch(known, flow, station, at)))
-      and (if loss.hours.has(hour) { lost > 0 })
+    loss.hours.are(losing)
+      and loss.sum.missing().covers(losing.sum(at => lost_in_stretch(known, flow, station, at)))
+      and (if losing.has(hour) { lost > 0 })
   }
 
   spec tolerance = total_above(known, :tolerance, station, hour) + logged_tolerance(gauge, hour)
@@ -67,10 +69,9 @@ pub proof fn hourly_losses_tell_the_truth(
       and counted.has(hour)
       and lost > 2 * tolerance {
     delivery.whole.verdict() is :loss
-      or (delivery.hidden_loss is some(loss) and loss.hours.has(hour))
+      or (delivery.hidden_loss is some(loss) and loss.hours.are(losing) and losing.has(hour))
   }
 
-  spec losing = losing_hours(known, gauge, hours.first, hours.last + 1)
   expected_sums_are_true(known, flow, station, losing)
   measured_sums_are_true(flow, gauge, losing)
   if counted.has(hour) { the_expected_range_is_true(known, flow, station, hour) }
@@ -85,13 +86,13 @@ pub proof fn unmeasured_hours_tell_the_truth(
 ) {
   require are_meters_honest(known, flow)
 
+  spec counted = unmeasured_hours(known, gauge, hours.first, hours.last + 1)
   claim if unmeasured_at(known, gauge, hours) is some(part) {
-    arrived = part.hours.sum(hour => flow(gauge.station.id, hour))
-    lost = part.hours.sum(hour => lost_in_stretch(known, flow, gauge.station, hour))
-    part.expected.covers(arrived + lost)
+    arrived = counted.sum(hour => flow(gauge.station.id, hour))
+    lost = counted.sum(hour => lost_in_stretch(known, flow, gauge.station, hour))
+    part.hours.are(counted) and part.expected.covers(arrived + lost)
   }
 
-  spec counted = unmeasured_hours(known, gauge, hours.first, hours.last + 1)
   expected_sums_are_true(known, flow, gauge.station, counted)
 }
 
@@ -106,12 +107,7 @@ pub proof fn no_hour_counts_twice(
 ) {
   claim if river.within_run(arrival) is some(hours) {
     in_row = balanced_hours(known, gauge, hours.first, hours.last + 1).count(at => at == hour)
-    unmeasured = if unmeasured_at(known, gauge, hours) is some(part) {
-      part.hours.count(at => at == hour)
-    } else {
-      0
-    }
-
+    unmeasured = unmeasured_hours(known, gauge, hours.first, hours.last + 1).count(at => at == hour)
     is_late = on_its_way(river, liters, arrival) is some(late) and late.hours.has(hour)
     in_row + unmeasured <= if is_late { 0 } else { 1 }
   }

@@ -12,7 +12,7 @@ import ./river { River }
 import ./route { route_from }
 import ./upstream { Upstream }
 import ./wording {
-  counted_line, discrepancy_text, hours_text, range_text, span, summary_row, verdict_word,
+  counted_line, discrepancy_text, hours_text, partial_row, range_text, summary_row, verdict_word,
   with_commas,
 }
 
@@ -70,7 +70,7 @@ fn gauge_lines(river: River, known: Upstream, gauge: Gauge, arrival: Window) -> 
   var text = measured_lines(name, hours, delivery_at(known, gauge, hours))
   if unmeasured_at(known, gauge, hours) is some(part) {
     details = "{name} should get {range_text(part.expected)} in all, and has no reading of its own"
-    text += counted_line(span(part.hours), part.hours.size, "unknown", details)
+    text += counted_line(part.hours, "unknown", details)
   }
 
   text
@@ -85,10 +85,10 @@ fn measured_lines(name: Str, hours: Window, delivery: Delivery) -> Text {
 
   var outcome = "{name} should get {range_text(whole.expected())} in all"
   outcome += ", and is {discrepancy_text(whole.missing())}"
-  var text = counted_line(hours, hour_count, verdict_word(whole.verdict()), outcome)
+  var text = partial_row(hours, hour_count, verdict_word(whole.verdict()), outcome)
   if hidden_loss is some(loss) {
     details = "{name} is {discrepancy_text(loss.sum.missing())}, judged hour by hour"
-    text += counted_line(span(loss.hours), loss.hours.size, verdict_word(:loss), details)
+    text += counted_line(loss.hours, verdict_word(:loss), details)
   }
 
   text

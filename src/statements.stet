@@ -8,7 +8,6 @@ import ./gauge { Gauge }
 import ./outcome { Outcome, outcome_of }
 import ./river { River }
 import ./sharing { Shipment, ship }
-import ./subtotal { Subtotal }
 import ./trip { trip_of }
 import ./wording { counted_line, hours_text, stretch_text, verdict_word, with_commas }
 
@@ -37,20 +36,18 @@ fn statement(river: River, shipment: Shipment, outcome: Outcome) -> Text {
   for loss in shipment.losses {
     share = "{with_commas(loss.borne.liters)} of {with_commas(loss.missing)} L"
     details = "{stretch_text(river, loss.stretch, loss.bottom)}: {order.buyer} bears {share}"
-    text += line(loss.borne, verdict_word(:loss), details)
+    text += counted_line(loss.borne.hours, verdict_word(:loss), details)
   }
 
   Outcome { arrived, unchecked, on_its_way } = outcome
-  text += line(arrived, "arrived", "{with_commas(arrived.liters)} L")
-  text += line(unchecked, "unknown", "{with_commas(unchecked.liters)} L is unchecked")
-  text += line(on_its_way, "unknown", "{with_commas(on_its_way.liters)} L is still on its way")
+  text += counted_line(arrived.hours, "arrived", "{with_commas(arrived.liters)} L")
+  text += counted_line(unchecked.hours, "unknown", "{with_commas(unchecked.liters)} L is unchecked")
+  text += counted_line(
+    on_its_way.hours,
+    "unknown",
+    "{with_commas(on_its_way.liters)} L is still on its way",
+  )
   text
-}
-
-// A line only appears if it has an hour.
-fn line(subtotal: Subtotal, verdict: Str, details: Str) -> Text {
-  hours = subtotal.hours else return ""
-  counted_line(hours, subtotal.hour_count, verdict, details)
 }
 
 fn buyer_line(buyer: Str, totals: Totals) -> Text {

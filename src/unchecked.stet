@@ -1,5 +1,6 @@
 // Finds the hours of each stretch that no balance holds, in which a loss would go unnoticed.
 import ./balance_rules { has_balance }
+import ./counted_hours { CountedHours }
 import ./hours { Hour }
 import ./station { GaugeId, Station }
 import ./stretch_rules { Passage, heard, passages, passages_with }
@@ -23,25 +24,28 @@ spec fn is_held(known: Upstream, run_hours: Int, gauge: Size, hour: Int) -> Bool
   }
 }
 
-// Returns a list for each gauge. `known` has every gauge's station and logbook.
-pub fn unchecked_hours(known: Upstream, run_hours: u32) -> List<List<Hour>> {
+// The hours in `first..end` of the stretch above a gauge that no balance holds.
+spec fn not_held(known: Upstream, run_hours: Int, gauge: Size, first: Int, end: Int) -> [Int] {
+  range_list(first, end).filter(hour => not is_held(known, run_hours, gauge, hour))
+}
+
+// Returns the hours for each gauge. `known` has every gauge's station and logbook.
+pub fn unchecked_hours(known: Upstream, run_hours: u32) -> List<CountedHours> {
   claim result.size == known.stations.size
   claim every gauge, hours in result {
     known.stations.get(gauge) is some(station)
-      and hours == range_list(station.first_balanced_hour(), run_hours)
-        .filter(hour => not is_held(known, run_hours, gauge, hour))
+      and hours.are(not_held(known, run_hours, gauge, station.first_balanced_hour(), run_hours))
   }
 
   held = held_hours(known, run_hours)
-  var by_gauge = List<List<Hour>>()
+  var by_gauge = List<CountedHours>()
   for gauge in 0..known.stations.size {
     first = known.stations[gauge].first_balanced_hour()
-    var hours = List<Hour>()
+    var hours = CountedHours {}
     for hour in first..Int(run_hours) {
-      invariant hours
-        == range_list(first, hour).filter(each => not is_held(known, run_hours, gauge, each))
+      invariant hours.are(not_held(known, run_hours, gauge, first, hour))
 
-      if not held.has((gauge, hour)) { hours.push(hour) }
+      if not held.has((gauge, hour)) { hours.add(hour) }
     }
 
     by_gauge.push(hours)

@@ -1,7 +1,8 @@
 // How volumes, verdicts and stretches are written for the user.
 import ./balance { Liters, Verdict, Volume }
+import ./counted_hours { CountedHours }
 import ./finding { Finding, Stretch }
-import ./hours { Hour, Window }
+import ./hours { Window }
 import ./river { River }
 import ./station { GaugeId, Station }
 
@@ -28,17 +29,16 @@ pub fn summary_row(hours: Str, verdict: Str, details: Str) -> Text {
   "  {hours.pad_end(15)} {verdict.pad_end(8)}  {details}\n"
 }
 
-// A line whose figures come from `count` of these hours. It says so if that isn't all of them.
-pub fn counted_line(hours: Window, count: Size, verdict: Str, details: Str) -> Text {
+// A row whose figures come from `count` of these hours. It says so if that isn't all of them.
+pub fn partial_row(hours: Window, count: Size, verdict: Str, details: Str) -> Text {
   note = if count <= hours.last - hours.first { " (in {count} of these hours)" } else { "" }
   summary_row(hours_text(hours), verdict, details + note)
 }
 
-// From the first of these hours to the last. They have to be in order.
-pub fn span(hours: [Hour]) -> Window {
-  require not hours.is_empty()
-
-  Window { first: hours[0], last: hours[hours.size - 1] }
+// A line only appears if it counts an hour.
+pub fn counted_line(hours: CountedHours, verdict: Str, details: Str) -> Text {
+  span = hours.span else return ""
+  partial_row(span, hours.count, verdict, details)
 }
 
 pub table verdict_word(verdict: Verdict) -> Str {
