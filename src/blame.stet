@@ -67,11 +67,7 @@ spec fn share(known: Upstream, column: Column, passage: Passage) -> Int {
   }
 
   silent = known.stations.get(passage.gauge) else return 0
-  if column is :withdrawn {
-    silent.withdrawals.rates.sum(rate => rate.liters_in(passage.hour))
-  } else {
-    0
-  }
+  if column is :withdrawn { silent.withdrawn_in(passage.hour) } else { 0 }
 }
 
 pub proof fn figures_come_from_the_named_gauges(
@@ -85,8 +81,7 @@ pub proof fn figures_come_from_the_named_gauges(
     balance.inflow.liters == met.sum(each => share(known, :inflow, each))
       and balance.inflow.tolerance == met.sum(each => share(known, :tolerance, each))
       and balance.withdrawn
-        == met.sum(each => share(known, :withdrawn, each))
-          + station.withdrawals.rates.sum(rate => rate.liters_in(hour))
+        == met.sum(each => share(known, :withdrawn, each)) + station.withdrawn_in(hour)
   }
 
   shares_add_up(known, :inflow, station, hour, station.inflows.size)

@@ -15,7 +15,7 @@ spec fn entered(flow: fn(Int, Int) -> Int, station: Station, hour: Int, count: I
 
 // What really went missing between a station and its upstream neighbors.
 spec fn lost_in_reach(flow: fn(Int, Int) -> Int, station: Station, hour: Int) -> Int {
-  withdrawn = station.withdrawals.rates.sum(rate => rate.liters_in(hour))
+  withdrawn = station.withdrawn_in(hour)
   entered(flow, station, hour, station.inflows.size) - withdrawn - flow(station.id, hour)
 }
 
@@ -112,7 +112,7 @@ proof fn totals_cover_the_truth(
     - total_with(known, :withdrawn, station, hour, count)
   spec actual = entered(flow, station, hour, count)
     + lost_beyond(known, flow, station, hour, count)
-    - station.withdrawals.rates.sum(rate => rate.liters_in(hour))
+    - station.withdrawn_in(hour)
   spec tolerance = total_with(known, :tolerance, station, hour, count)
   claim posted - tolerance <= actual <= posted + tolerance
 

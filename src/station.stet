@@ -19,6 +19,11 @@ pub spec fn Station.is_fed_by(self, gauge: Int) -> Bool {
   any inflow in @inflows { inflow.from == gauge }
 }
 
+// Each withdrawal that's declared for an hour counts once.
+pub spec fn Station.withdrawn_in(self, hour: Int) -> Int {
+  @withdrawals.rates.sum(rate => rate.liters_in(hour))
+}
+
 // The first hour whose water all passed the upstream neighbors after they were switched on.
 pub fn Station.first_balanced_hour(self) -> Hour {
   claim every inflow in @inflows { inflow.travel <= result }

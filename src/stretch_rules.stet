@@ -45,11 +45,7 @@ pub spec fn total_with(
   decreases (station.id, 0, max(count, 0))
 
   if not 0 < count <= station.inflows.size {
-    return if column is :withdrawn {
-      station.withdrawals.rates.sum(rate => rate.liters_in(hour))
-    } else {
-      0
-    }
+    return if column is :withdrawn { station.withdrawn_in(hour) } else { 0 }
   }
 
   last = station.inflows[count - 1]
