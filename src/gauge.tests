@@ -5,10 +5,16 @@ import ./hours { Window, all_hours }
 import ./made_up { finished, made_up_faults, made_up_river, made_up_scenario }
 import ./network { Faults }
 import ./river_file
+import ./schedule { Schedule }
 import ./simulation { Scenario, Simulation }
 import ./station { Inflow }
 
-// Three gauges in a line, an hour apart, each with two hours' patience.
+// It has two hours' patience, and nothing is withdrawn above it.
+fn new_gauge(id: GaugeId, tolerance: Size, inflows: [Inflow]) -> Gauge {
+  Gauge(Station { id, tolerance, inflows, withdrawals: Schedule.of([], 0) }, 2)
+}
+
+// Three gauges in a line, an hour apart.
 const dam = 0
 const mill = 1
 const weir = 2
@@ -19,7 +25,7 @@ fn Line.new() -> Line {
   Line {
     gauges: List.filled_by(3, id => {
       inflows: List<Inflow> = if id == dam { [] } else { [Inflow { from: id - 1, travel: 1 }] }
-      Gauge(Station { id, tolerance: 5, inflows }, 2)
+      new_gauge(id, 5, inflows)
     }),
   }
 }
@@ -132,7 +138,7 @@ test "a gauge with no reading says so at once, and balances nothing" {
 }
 
 test "each gauge above a silent one gets its own time to answer" {
-  var gauge = Gauge(Station { id: 3, tolerance: 0, inflows: [Inflow { from: 2, travel: 0 }] }, 2)
+  var gauge = new_gauge(3, 0, [Inflow { from: weir, travel: 0 }])
   for above in reverse Line().gauges {
     gauge.learn(Reply { stations: [above.station], readings: [] })
   }
@@ -166,7 +172,7 @@ test "a gauge stops asking past a gap once it has the reading that bridges it" {
 
 // A gauge in between wouldn't have such an hour to pass on, and the later ones would never come.
 test "a gauge doesn't ask past a gap that a nearer gauge's reading covers" {
-  var gauge = Gauge(Station { id: 3, tolerance: 0, inflows: [Inflow { from: weir, travel: 0 }] }, 2)
+  var gauge = new_gauge(3, 0, [Inflow { from: weir, travel: 0 }])
   for _ in 0..8 { gauge.measure(100) }
 
   // The water of the mill's first gap was measured at the weir, and that of its second wasn't.

@@ -15,7 +15,7 @@ pub type Journal { river: read River, volume_width: Size }
 pub fn Journal.new(river: River) -> Journal {
   var most: Liters = 0
   for site in river.sites {
-    most += site.station.tolerance
+    most += site.tolerance
     for rate in site.flows + site.releases { most += rate.liters }
   }
 

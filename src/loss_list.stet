@@ -35,7 +35,7 @@ fn row(river: River, line: Line) -> Text {
 fn not_checked(river: River, known: Upstream) -> Text {
   var rows = ""
   for gauge, hours in unchecked_hours(known, river.hours) {
-    station = river.sites[gauge].station
+    station = known.stations[gauge]
     if station.inflows.is_empty() { continue }  // A headwater has no stretch above it.
     if never_balanced_row(river, station) is some(line) { rows += line }
     rows += counted_line(hours, "unknown", own_stretch_text(river, station))

@@ -14,7 +14,7 @@ fn report_on(scenario: Scenario, seed: Int = 1) -> Text {
 test "lines that tie are in the model's order" (seed: Int) {
   var scenario = made_up_scenario(seed)
   for edit site in scenario.river.sites {
-    site.station.tolerance = 0
+    site.tolerance = 0
     site.leaks = site.leaks.map(leak => {
       Rate { liters: 50, hours: Window { ..leak.hours, last: leak.hours.first } }
     })
@@ -55,10 +55,11 @@ test "with exact meters, each line has the leak, and the total is never more tha
   pick: u8,
 ) {
   var scenario = made_up_scenario(seed)
-  below_others = scenario.river.sites.filter(site => not site.station.inflows.is_empty())
-  leaky = below_others[pick % below_others.size].station.id
+  ids = List.filled_by(scenario.river.sites.size, id => id)
+  below_others = ids.filter(id => not scenario.river.sites[id].inflows.is_empty())
+  leaky = below_others[pick % below_others.size]
   for edit site in scenario.river.sites {
-    site.station.tolerance = 0
+    site.tolerance = 0
     site.leaks.clear()
   }
 

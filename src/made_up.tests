@@ -4,9 +4,9 @@ import ./hours { Hour, Window, all_hours }
 import ./model { Model }
 import ./network { Faults, Outage }
 import ./river { River, Site }
-import ./schedule { Rate, Schedule }
+import ./schedule { Rate }
 import ./simulation { Scenario, Simulation }
-import ./station { GaugeId, Inflow, Station }
+import ./station { GaugeId, Inflow }
 
 pub const run_hours = 24
 
@@ -42,14 +42,13 @@ pub fn made_up_river(edit rng: random.Rng) -> River {
   }
 
   sites = List.filled_by(count, id => {
-    station = Station { id, tolerance: rng.below(20), inflows: inflows[id] }
-    var site = Site { name: "G{id}", station }
+    var site = Site { name: "G{id}", tolerance: rng.below(20), inflows: inflows[id] }
     if rng.below(2) == 0 { site.meter_off = made_up_windows(edit rng) }
-    if station.inflows.is_empty() {
+    if site.inflows.is_empty() {
       site.flows = [Rate { liters: 5000 + rng.below(5000), hours: all_hours }]
       site.releases = made_up_rates(edit rng)
     } else {
-      site.station.withdrawals = Schedule.of(made_up_rates(edit rng), run_hours)
+      site.withdrawals = made_up_rates(edit rng)
       site.leaks = made_up_rates(edit rng)
       if rng.below(3) == 0 { site.flows = made_up_rates(edit rng) }
     }
@@ -94,7 +93,7 @@ pub fn made_up_orders(river: River, seed: Int) -> List<OrderLine> {
   var rng = random.stream(seed, 2), orders = List<OrderLine>()
   model = Model { river, gauges: [] }
   for dam, site in river.sites {
-    if not site.station.inflows.is_empty() { continue }
+    if not site.inflows.is_empty() { continue }
     for gauge in dam + 1..river.sites.size {
       travel = model.travel(dam, gauge) else continue
       for rate in made_up_rates(edit rng) {
@@ -132,12 +131,12 @@ pub fn file_of(scenario: Scenario) -> Text {
   text += "linger {scenario.linger}\ndelay {faults.max_delay}\n"
   text += "drop {faults.drop}%\nrepeat {faults.repeat}%\n"
   for site in sites {
-    text += "gauge {site.name} tolerance {site.station.tolerance}"
-    for inflow in site.station.inflows { text += " from {sites[inflow.from].name} {inflow.travel}" }
+    text += "gauge {site.name} tolerance {site.tolerance}"
+    for inflow in site.inflows { text += " from {sites[inflow.from].name} {inflow.travel}" }
     text += "\n"
     text += lines_of("flow {site.name}", site.flows)
     text += lines_of("release {site.name}", site.releases)
-    text += lines_of("withdraw {site.name}", site.station.withdrawals.rates.value)
+    text += lines_of("withdraw {site.name}", site.withdrawals)
     text += lines_of("leak {site.name}", site.leaks)
     for hours in site.meter_off { text += line_of("meter-off {site.name}", hours) }
   }

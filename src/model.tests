@@ -39,15 +39,15 @@ pub fn Model.tally(
     if id != bottom and not is_silent(id, at) {
       tally.sources.insert(0, id)
       tally.inflow += (try @gauges[id].logbook.entries[at]).liters
-      tally.tolerance += site.station.tolerance
+      tally.tolerance += site.tolerance
       continue
     }
 
-    if site.station.inflows.is_empty() { return none }
+    if site.inflows.is_empty() { return none }
     if id != bottom { tally.bridged.insert(0, id) }
-    tally.withdrawn += liters_in(site.station.withdrawals.rates.value, at)
+    tally.withdrawn += liters_in(site.withdrawals, at)
     tally.leaked += liters_in(site.leaks, at) - liters_in(site.flows, at)
-    for inflow in site.station.inflows { passed_at[inflow.from] = at - inflow.travel }
+    for inflow in site.inflows { passed_at[inflow.from] = at - inflow.travel }
   }
 
   tally
@@ -85,7 +85,7 @@ pub fn figures_of(finding: Finding) -> Figures? {
 // The hours that water takes from a dam to a gauge, or none if it never gets there.
 pub fn Model.travel(self, dam: GaugeId, gauge: GaugeId) -> Hour? {
   if gauge == dam { return 0 }
-  for inflow in @river.sites[gauge].station.inflows {
+  for inflow in @river.sites[gauge].inflows {
     if @travel(dam, inflow.from) is some(hours) { return hours + inflow.travel }
   }
 
@@ -107,7 +107,7 @@ pub fn Model.delivered(self, dam: GaugeId, gauge: GaugeId, hour: Hour) -> Figure
     expected: Int(tally.inflow - tally.withdrawn),
     inflow_tolerance: Int(tally.tolerance),
     missing: Int(tally.inflow - tally.withdrawn - measured.liters),
-    combined_tolerance: Int(tally.tolerance) + @river.sites[gauge].station.tolerance,
+    combined_tolerance: Int(tally.tolerance) + @river.sites[gauge].tolerance,
   }
 
   // The model itself has to agree with what really leaked on the way.

@@ -66,8 +66,8 @@ fn not_checked(model: Model) -> Text {
   checked = checked_places(model)
   var text = ""
   for gauge, site in model.river.sites {
-    first = site.station.inflows.map(inflow => Int(inflow.travel)).max() else continue
-    name = site.station.inflows.map(inflow => "G{inflow.from}").join(" + ") + " > G{gauge}"
+    first = site.inflows.map(inflow => Int(inflow.travel)).max() else continue
+    name = site.inflows.map(inflow => "G{inflow.from}").join(" + ") + " > G{gauge}"
     hours = List.filled_by(model.river.hours, hour => hour).filter(hour => hour >= first)
     if hours.is_empty() {
       text += "  from hour {first}".pad_end(17)

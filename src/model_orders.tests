@@ -154,7 +154,7 @@ pub fn stretch_name(model: Model, bottom: Place) -> Text {
 
 pub fn places_above(model: Model, place: Place) -> List<Place> {
   var places = List<Place>()
-  for inflow in model.river.sites[place.gauge].station.inflows {
+  for inflow in model.river.sites[place.gauge].inflows {
     above = Place { gauge: inflow.from, hour: place.hour - inflow.travel }
     if model.is_meter_off(above.gauge, above.hour) { places += places_above(model, above) }
     places.push(above)

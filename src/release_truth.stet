@@ -157,7 +157,7 @@ pub proof fn deliveries_start_at_the_dam(
   hour: Int,
 ) {
   require river.never_forks() and gauges.size == river.sites.size
-  require every id, gauge in gauges { gauge.station == river.sites[id].station }
+  require every id, gauge in gauges { gauge.station.id == id and river.has_station(gauge.station) }
 
   spec route = route_from(river, dam)
   spec known = without_readings_on(route, gauges)
@@ -180,14 +180,15 @@ proof fn the_dam_is_met(
 ) {
   require follows_the_water(river, dam, route) and at < route.size
   require every stop in route {
-    known.stations.get(stop.gauge) == river.sites[stop.gauge].station
+    known.stations.get(stop.gauge) is some(each)
+      and river.has_station(each)
       and not known.logbooks.has(stop.gauge)
   }
 
   decreases at
 
   spec stop = route[at]
-  spec station = river.sites[stop.gauge].station
+  spec station = known.stations[stop.gauge]
   claim passages(known, station, hour).has(Passage { gauge: dam, hour: hour - stop.travel })
 
   spec above = reached(dam, route, at)

@@ -11,7 +11,7 @@ test "the release rows are the model's, whatever the network does" (seed: Int) {
 // The report on a river whose gauges showed these readings, a list for each gauge.
 fn report_on(file: Str, readings: [List<Int?>]) -> Text {
   river = river_file.parse(file).river
-  var gauges = river.sites.map(site => Gauge(site.station, 0))
+  var gauges = List.filled_by(river.sites.size, id => Gauge(river.station(id), 0))
   for id, logbook in readings {
     for liters in logbook { gauges[id].measure(liters.map(shown => i128(shown))) }
   }

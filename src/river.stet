@@ -5,16 +5,23 @@ import ./balance { Liters }
 import ./hour_set { HourSet }
 import ./hours { Hour, Window }
 import ./schedule { Rate, Schedule }
-import ./station { GaugeId, Station }
+import ./station { GaugeId, Inflow, Station }
 
-// A gauge, and what happens in the stretch just above it.
+// A gauge, and what happens in the stretch just above it, as the file's lines give them. The lists
+// are only turned into tables of hours when a run starts.
 pub data Site {
   name: Text,
-  station: Station,
-  flows: List<Rate> = [],  // water that enters without passing any gauge first
+  tolerance: Size,
+  inflows: List<Inflow>,
+  flows: List<Rate> = [],  // the `flow` lines, and the water that a dam lets out for orders
   releases: List<Rate> = [],
+  withdrawals: List<Rate> = [],  // the `withdraw` lines, and the orders' pumps
   leaks: List<Rate> = [],
   meter_off: List<Window> = [],
+}
+
+pub spec fn Site.is_fed_by(self, gauge: Int) -> Bool {
+  any inflow in @inflows { inflow.from == gauge }
 }
 
 // Water that a dam lets out for a buyer. It's already among the dam's flows and the withdrawals of
@@ -31,15 +38,32 @@ pub data Order {
 // A gauge's id is its position in `sites`.
 pub data River { hours: u32, sites: List<Site>, orders: List<Order> = [] }
 
-// Each gauge has its position as its id, and flows into at most one gauge, by one `from`.
+// Each gauge comes after its upstream neighbors, and flows into at most one gauge, by one `from`.
 pub spec fn River.never_forks(self) -> Bool {
   every id, site in @sites {
-    site.station.id == id
-      and site.station.inflows.all_distinct(inflow => inflow.from)
+    (every inflow in site.inflows { inflow.from < id })
+      and site.inflows.all_distinct(inflow => inflow.from)
       and every earlier in @sites[..id] {
-        every inflow in site.station.inflows { not earlier.station.is_fed_by(inflow.from) }
+        every inflow in site.inflows { not earlier.is_fed_by(inflow.from) }
       }
   }
+}
+
+// Whether this is the true description of one of the river's gauges.
+pub spec fn River.has_station(self, station: Station) -> Bool {
+  @sites.get(station.id) is some(site)
+    and station.tolerance == site.tolerance
+    and station.inflows == site.inflows
+    and station.withdrawals.rates.value == site.withdrawals
+}
+
+// What a gauge is told of its site.
+pub fn River.station(self, id: GaugeId) -> Station {
+  claim result.id == id and @has_station(result)
+
+  site = @sites[id]
+  withdrawals = Schedule.of(site.withdrawals, @hours)
+  Station { id, tolerance: site.tolerance, inflows: site.inflows, withdrawals }
 }
 
 pub fn River.within_run(self, hours: Window) -> Window? {
@@ -63,40 +87,40 @@ pub fn Hydrograph.at(self, hour: Hour) -> Liters {
 // Fails if more water is taken from a stretch than it holds.
 pub fn River.true_flows(self) -> List<Hydrograph> {
   var flows = List<Hydrograph>()
-  for site in @sites {
+  for gauge, site in @sites {
     entering = Schedule.of(site.flows + site.releases, @hours)
-    leaking = Schedule.of(site.leaks, @hours)
-    before = site.outflow(flows, entering, leaking, -1)
-    hourly = List.filled_by(@hours, hour => site.outflow(flows, entering, leaking, hour))
+    taken = Schedule.of(site.withdrawals + site.leaks, @hours)
+    before = @outflow(gauge, flows, entering, taken, -1)
+    hourly = List.filled_by(@hours, hour => @outflow(gauge, flows, entering, taken, hour))
     flows.push(Hydrograph { before, hourly })
   }
 
   flows
 }
 
-fn Site.outflow(
+fn River.outflow(
   self,
+  gauge: GaugeId,
   above: [Hydrograph],
   entering: Schedule,
-  leaking: Schedule,
+  taken: Schedule,
   hour: Hour,
 ) -> Liters {
-  var liters = entering.total_in(hour)
-  for inflow in @station.inflows { liters += above[inflow.from].at(hour - inflow.travel) }
-  liters -= @station.withdrawals.total_in(hour) + leaking.total_in(hour)
-  if liters < 0 { fail RunsDry { gauge: @station.id, hour } }
+  var liters = entering.total_in(hour) - taken.total_in(hour)
+  for inflow in @sites[gauge].inflows { liters += above[inflow.from].at(hour - inflow.travel) }
+  if liters < 0 { fail RunsDry { gauge, hour } }
   liters
 }
 
 pub data Meter { tolerance: Size, off: HourSet }
 
 pub fn Site.meter(self) -> Meter {
-  claim result.tolerance == @station.tolerance
+  claim result.tolerance == @tolerance
   claim every hour: Int {
     result.off.covers(hour) == any window in @meter_off { window.first <= hour <= window.last }
   }
 
-  Meter { tolerance: @station.tolerance, off: HourSet.of(@meter_off) }
+  Meter { tolerance: @tolerance, off: HourSet.of(@meter_off) }
 }
 
 // What the meter shows when `actual` liters pass: anything within its tolerance that isn't

@@ -6,22 +6,21 @@ fn during(first: Hour, last: Hour, liters: Size) -> List<Rate> {
   [Rate { liters, hours: Window { first, last } }]
 }
 
-fn headwater(id: GaugeId, liters: Size) -> Site {
-  station = Station { id, tolerance: 2, inflows: [] }
-  Site { name: "head", station, flows: [Rate { liters, hours: all_hours }] }
+fn headwater(liters: Size) -> Site {
+  Site { name: "head", tolerance: 2, inflows: [], flows: [Rate { liters, hours: all_hours }] }
 }
 
 fn confluence(leak: Size) -> River {
-  station = Station {
-    id: 2,
+  dam = Site { ..headwater(100), releases: during(1, 1, 500) }
+  mill = Site {
+    name: "mill",
     tolerance: 0,
     inflows: [Inflow { from: 0, travel: 2 }, Inflow { from: 1, travel: 0 }],
-    withdrawals: Schedule.of(during(1, 1, 7), 5),
+    withdrawals: during(1, 1, 7),
+    leaks: during(4, 9, leak),
   }
 
-  dam = Site { ..headwater(0, 100), releases: during(1, 1, 500) }
-  mill = Site { name: "mill", station, leaks: during(4, 9, leak) }
-  River { hours: 5, sites: [dam, headwater(1, 10), mill] }
+  River { hours: 5, sites: [dam, headwater(10), mill] }
 }
 
 test "a release arrives after its travel time, and withdrawals and leaks come off" {
@@ -33,7 +32,7 @@ expect confluence(111).true_flows() fails RunsDry { gauge: 2, hour: 4 }
 
 test "a meter uses the whole of its tolerance, but never reads below zero" {
   var noise = random.new(1)
-  site = Site { ..headwater(0, 0), meter_off: [Window { first: 3, last: 3 }] }
+  site = Site { ..headwater(0), meter_off: [Window { first: 3, last: 3 }] }
   shown = List.filled_by(100, _ => site.meter().reading(0, 1, edit noise) else panic("it's on"))
   expect Set.of(shown).into_list().sorted() == [0, 1, 2, 3]
   expect site.meter().reading(3, 1, edit noise) is none
@@ -43,11 +42,8 @@ test "a meter uses the whole of its tolerance, but never reads below zero" {
 fn passing(river: River, gauge: GaugeId, hour: Hour) -> Int {
   site = river.sites[gauge]
   var liters = 0
-  for inflow in site.station.inflows { liters += passing(river, inflow.from, hour - inflow.travel) }
-  for (rates, sign) in [
-    (site.flows + site.releases, 1),
-    (site.station.withdrawals.rates.value + site.leaks, -1),
-  ] {
+  for inflow in site.inflows { liters += passing(river, inflow.from, hour - inflow.travel) }
+  for (rates, sign) in [(site.flows + site.releases, 1), (site.withdrawals + site.leaks, -1)] {
     for rate in rates {
       is_on = if hour < 0 {
         rate.hours == all_hours

@@ -3,9 +3,9 @@ import ./hours { Window, all_hours }
 import ./network { Percent }
 import ./river { Order, River, Site }
 import ./route { route_from }
-import ./schedule { Rate, Schedule }
+import ./schedule { Rate }
 import ./simulation { Scenario }
-import ./station { GaugeId, Inflow, Station }
+import ./station { GaugeId, Inflow }
 
 // The line is none if the mistake is something that the whole file lacks.
 pub data BadFile { line: Int?, message: Text }
@@ -15,13 +15,13 @@ type Mistake { message: Text }
 type Parser {
   scenario: Scenario = Scenario { river: River { hours: 0, sites: [] } },
   ids: Map<Text, GaugeId> = Map(),
-  has_outlet: Set<GaugeId> = Set(),               // gauges that already flow into another
-  settings: Set<Text> = Set(),                    // those that have been set so far
-  withdrawals: Map<GaugeId, List<Rate>> = Map(),  // the stations get these at the end
+  has_outlet: Set<GaugeId> = Set(),  // gauges that already flow into another
+  settings: Set<Text> = Set(),       // those that have been set so far
 }
   claim @scenario.river.never_forks()
+  claim every _, id in @ids { id < @scenario.river.sites.size }
   claim every site in @scenario.river.sites {
-    every inflow in site.station.inflows { @has_outlet.has(inflow.from) }
+    every inflow in site.inflows { @has_outlet.has(inflow.from) }
   }
 
 pub fn parse(text: Str) -> Scenario {
@@ -43,11 +43,6 @@ pub fn parse(text: Str) -> Scenario {
     fail BadFile { line: none, message: "there's no stretch, since no gauge has a `from`" }
   }
 
-  hours = parser.scenario.river.hours
-  for gauge, rates in parser.withdrawals {
-    parser.scenario.river.sites[gauge].station.withdrawals = Schedule.of(rates, hours)
-  }
-
   parser.scenario
 }
 
@@ -63,10 +58,8 @@ fn Parser.read_line(edit self, words: [Str]) {
     ["gauge", name, "tolerance", liters, ..] => @add_gauge(name, parse_liters(liters), words[4..])
     ["flow", name, liters, ..] => @site(name).flows.push(parse_rate(liters, words[3..]))
     ["release", name, liters, ..] => @headwater(name).releases.push(parse_rate(liters, words[3..]))
-    ["withdraw", name, liters, ..] => {
-      gauge = @stretch(name).station.id
-      @withdrawals.get_or_insert(gauge, []).push(parse_rate(liters, words[3..]))
-    }
+    ["withdraw", name, liters, ..] =>
+      @stretch(name).withdrawals.push(parse_rate(liters, words[3..]))
     ["order", buyer, liters, "from", dam, "to", gauge, "hours", _] => {
       @add_order(buyer, dam, gauge, parse_rate(liters, words[7..]))
     }
@@ -131,16 +124,15 @@ fn Parser.add_gauge(edit self, name: Str, tolerance: Size, sources: [Str]) {
     inflows.push(Inflow { from, travel: parse_hours(travel) })
   }
 
-  id = @scenario.river.sites.size
-  @ids[name] = id
-  @scenario.river.sites.push(Site { name, station: Station { id, tolerance, inflows } })
+  @ids[name] = @scenario.river.sites.size
+  @scenario.river.sites.push(Site { name, tolerance, inflows })
 }
 
 fn Parser.add_order(edit self, buyer: Str, from: Str, to: Str, pumped: Rate) {
   check_name(buyer)
   dam = @id(from)
   gauge = @id(to)
-  if not @site(from).station.inflows.is_empty() {
+  if not @site(from).inflows.is_empty() {
     fail Mistake { message: "an order has to be from a headwater, and {from} has gauges above it" }
   }
 
@@ -157,7 +149,7 @@ fn Parser.add_order(edit self, buyer: Str, from: Str, to: Str, pumped: Rate) {
 
   liters = pumped.liters
   @site(from).flows.push(Rate { liters, hours: leaving })
-  @withdrawals.get_or_insert(gauge, []).push(pumped)
+  @site(to).withdrawals.push(pumped)
   @scenario.river.orders.push(Order { buyer, liters, dam, gauge, travel, leaving })
 }
 
@@ -168,7 +160,7 @@ fn Parser.id(self, name: Str) -> GaugeId {
 fn Parser.site(self, name: Str) -> edit Site fails Mistake { @scenario.river.sites[@id(name)] }
 
 fn Parser.headwater(self, name: Str) -> edit Site fails Mistake {
-  if not @site(name).station.inflows.is_empty() {
+  if not @site(name).inflows.is_empty() {
     fail Mistake { message: "a release has to be at a headwater, and {name} has gauges above it" }
   }
 
@@ -176,7 +168,7 @@ fn Parser.headwater(self, name: Str) -> edit Site fails Mistake {
 }
 
 fn Parser.stretch(self, name: Str) -> edit Site fails Mistake {
-  if @site(name).station.inflows.is_empty() {
+  if @site(name).inflows.is_empty() {
     fail Mistake { message: "{name} is a headwater, so there's no stretch above it" }
   }
 

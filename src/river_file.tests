@@ -26,25 +26,19 @@ fn window(first: Int, last: Int) -> Window { Window { first, last } }
 test "every kind of line is read" {
   dam = Site {
     name: "Dam",
-    station: Station { id: 0, tolerance: 50, inflows: [] },
+    tolerance: 50,
+    inflows: [],
     flows: [Rate { liters: 1000, hours: all_hours }],
     releases: [Rate { liters: 600, hours: window(2, 4) }],
   }
 
-  creek = Site {
-    name: "Creek",
-    station: Station { id: 1, tolerance: 0, inflows: [] },
-    meter_off: [window(1, 2)],
-  }
+  creek = Site { name: "Creek", tolerance: 0, inflows: [], meter_off: [window(1, 2)] }
 
   mill = Site {
     name: "Mill",
-    station: Station {
-      id: 2,
-      tolerance: 80,
-      inflows: [Inflow { from: 0, travel: 2 }, Inflow { from: 1, travel: 0 }],
-      withdrawals: Schedule.of([Rate { liters: 70, hours: window(3, 3) }], 12),
-    },
+    tolerance: 80,
+    inflows: [Inflow { from: 0, travel: 2 }, Inflow { from: 1, travel: 0 }],
+    withdrawals: [Rate { liters: 70, hours: window(3, 3) }],
     leaks: [Rate { liters: 9, hours: window(5, Int.max_value()) }],
   }
 
@@ -81,7 +75,7 @@ test "two equal lines count twice" {
   sites = parse(two_gauges + lines + lines).river.sites
   twice = List.filled(2, Rate { liters: 7, hours: all_hours })
   expect sites[0].flows == twice and sites[0].releases == twice
-  expect sites[1].station.withdrawals.rates.value == twice and sites[1].leaks == twice
+  expect sites[1].withdrawals == twice and sites[1].leaks == twice
 }
 
 // Returns the complaint about a fourth line.

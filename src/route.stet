@@ -12,7 +12,7 @@ pub spec fn reached(dam: GaugeId, route: [Stop], count: Int) -> Stop {
 }
 
 spec fn is_next(river: River, from: Stop, to: Stop) -> Bool {
-  to.gauge < river.sites.size and any inflow in river.sites[to.gauge].station.inflows {
+  to.gauge < river.sites.size and any inflow in river.sites[to.gauge].inflows {
     inflow.from == from.gauge and to.travel == from.travel + inflow.travel
   }
 }
@@ -28,9 +28,7 @@ pub fn route_from(river: River, dam: GaugeId) -> List<Stop> {
 
   // It doesn't end while there's a gauge further down.
   claim if river.never_forks() {
-    every site in river.sites {
-      not site.station.is_fed_by(reached(dam, result, result.size).gauge)
-    }
+    every site in river.sites { not site.is_fed_by(reached(dam, result, result.size).gauge) }
   }
 
   var route = List<Stop>(), last = Stop { gauge: dam, travel: 0 }
@@ -39,10 +37,10 @@ pub fn route_from(river: River, dam: GaugeId) -> List<Stop> {
 
     // None of the gauges that were passed over is below the last stop.
     invariant if river.never_forks() {
-      every above in river.sites[..gauge] { not above.station.is_fed_by(last.gauge) }
+      every above in river.sites[..gauge] { not above.is_fed_by(last.gauge) }
     }
 
-    inflow = site.station.inflows.first_where(each => each.from == last.gauge) else continue
+    inflow = site.inflows.first_where(each => each.from == last.gauge) else continue
     last = Stop { gauge, travel: last.travel + inflow.travel }
     route.push(last)
   }

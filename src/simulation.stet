@@ -34,7 +34,7 @@ pub fn Simulation.new(scenario: Scenario, seed: Int) -> Simulation {
     meters: river.sites.map(site => site.meter()),
     noise: random.stream(seed, 0),
     end: Int(river.hours) + scenario.patience + scenario.linger,
-    gauges: river.sites.map(site => Gauge(site.station, scenario.patience)),
+    gauges: List.filled_by(river.sites.size, id => Gauge(river.station(id), scenario.patience)),
     network: Network(scenario.faults, random.stream(seed, 1)),
   }
 }

@@ -22,7 +22,7 @@ fn Simulation.expect_match(self, gauge: GaugeId, hour: Hour, finding: Finding, m
 
       // What really leaked from the whole stretch is within the range that was posted.
       missing = balance.missing()
-      expect missing.tolerance == tally.tolerance + @river.sites[gauge].station.tolerance
+      expect missing.tolerance == tally.tolerance + @river.sites[gauge].tolerance
       expect (missing.liters - tally.leaked).abs() <= missing.tolerance
       if tally.leaked == 0 { expect balance.verdict() == :balanced }
       if tally.leaked > 2 * missing.tolerance { expect balance.verdict() == :loss }
@@ -33,7 +33,7 @@ fn Simulation.expect_match(self, gauge: GaugeId, hour: Hour, finding: Finding, m
 
 // Expects every hour of the gauge's ledger to be as good as the readings that it could get allow.
 fn Simulation.expect_ledger(self, gauge: GaugeId, is_silent: fn(GaugeId, Hour) -> Bool) {
-  inflows = @river.sites[gauge].station.inflows
+  inflows = @river.sites[gauge].inflows
   for hour in 0..run_hours {
     posted = @gauges[gauge].ledger.get(hour)
     expect (posted is none) == (inflows.is_empty() or inflows.any(each => each.travel > hour))
@@ -84,7 +84,7 @@ test "a gauge gets what it needs through its neighbors, whichever other links ar
 
   // Meters fail so often that many hours have to be bridged a long way.
   for edit site in river.sites {
-    if site.station.inflows.is_empty() { continue }
+    if site.inflows.is_empty() { continue }
     for hour in 0..run_hours {
       if rng.below(2) == 0 { site.meter_off.push(Window { first: hour, last: hour }) }
     }
@@ -93,7 +93,7 @@ test "a gauge gets what it needs through its neighbors, whichever other links ar
   var faults = made_up_faults(river.sites.size, edit rng)
   for below, site in river.sites {
     for above in 0..below {
-      if site.station.inflows.any(inflow => inflow.from == above) { continue }
+      if site.inflows.any(inflow => inflow.from == above) { continue }
       if rng.below(3) > 0 { faults.outages.push((:link(above, below), all_hours)) }
     }
   }
@@ -110,13 +110,13 @@ fn patchy_scenario(edit rng: random.Rng) -> Scenario {
   river.hours = 14 * 24
   for below in 0..river.sites.size {
     edit site = river.sites[below]
-    failures_in_ten = if site.station.inflows.is_empty() { 0 } else { [0, 5, 5, 10][rng.below(4)] }
+    failures_in_ten = if site.inflows.is_empty() { 0 } else { [0, 5, 5, 10][rng.below(4)] }
     for hour in 0..14 * 24 {
       if rng.below(10) < failures_in_ten { site.meter_off.push(Window { first: hour, last: hour }) }
     }
 
     for above in 0..below {
-      cuts_in_ten = if site.station.inflows.any(inflow => inflow.from == above) { 1 } else { 8 }
+      cuts_in_ten = if site.inflows.any(inflow => inflow.from == above) { 1 } else { 8 }
       if rng.below(10) < cuts_in_ten { faults.outages.push((:link(above, below), all_hours)) }
     }
   }
@@ -206,7 +206,7 @@ test "gauges whose radios die for good are bridged, even several in a row" (seed
     if dies { continue }
 
     // A dead gauge's earlier readings had only gone as far as the next gauge down.
-    neighbors = river.sites[id].station.inflows.map(inflow => inflow.from)
+    neighbors = river.sites[id].inflows.map(inflow => inflow.from)
     run.expect_ledger(id, (above, hour) => {
       is_dead[above] and (hour >= 8 or not neighbors.has(above))
     })

@@ -12,7 +12,7 @@ pub data Station {
   id: GaugeId,
   tolerance: Size,  // the most that one reading can be off, in liters
   inflows: List<Inflow>,
-  withdrawals: Schedule = Schedule.of([], 0),  // declared for the stretch just above this gauge
+  withdrawals: Schedule,  // declared for the stretch just above this gauge
 } where every inflow in inflows { inflow.from < id }
 
 pub spec fn Station.is_fed_by(self, gauge: Int) -> Bool {

@@ -15,7 +15,7 @@ test "every stretch is in the final balances, however short the run" (seed: Int)
   text = final_balances(scenario.river, finished(scenario, seed).gauges)
   for site in scenario.river.sites {
     is_listed = text.contains("> {site.name}") or text.contains("{site.name} has no reading")
-    expect is_listed == not site.station.inflows.is_empty()
+    expect is_listed == not site.inflows.is_empty()
   }
 }
 

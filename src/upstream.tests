@@ -37,7 +37,13 @@ fn Upstream.hear(edit self, gauge: GaugeId, tolerance: Size, readings: List<Size
 fn with_headwaters() -> Upstream {
   var known = Upstream {}
   known.add_station(mill_station())
-  known.add_station(Station { id: creek, tolerance: 2, inflows: [] })
+  known.add_station(Station {
+    id: creek,
+    tolerance: 2,
+    inflows: [],
+    withdrawals: Schedule.of([], 5),
+  })
+
   known.hear(dam, 1, [1000, 2000, 3000])
   known.hear(creek, 2, [100, 200, none])
   known
