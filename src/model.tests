@@ -59,6 +59,7 @@ pub fn Model.is_meter_off(self, gauge: GaugeId, hour: Hour) -> Bool {
 
 // The numbers that are printed of a balance, for one hour or for several.
 pub data Figures {
+  inflow: Int = 0,
   expected: Int = 0,
   inflow_tolerance: Int = 0,
   missing: Int = 0,
@@ -66,15 +67,23 @@ pub data Figures {
 }
 
 pub fn Figures.add(edit self, other: Figures) {
+  @inflow += other.inflow
   @expected += other.expected
   @inflow_tolerance += other.inflow_tolerance
   @missing += other.missing
   @combined_tolerance += other.combined_tolerance
 }
 
+pub fn verdict(figures: Figures?) -> Str {
+  known = figures else return "unknown"
+  if known.missing.abs() <= known.combined_tolerance { return "balanced" }
+  if known.missing > 0 { "LOSS" } else { "GAIN" }
+}
+
 pub fn figures_of(finding: Finding) -> Figures? {
   :balance(_, balance) = finding else return none
   Figures {
+    inflow: Int(balance.inflow.liters),
     expected: Int(balance.inflow.liters - balance.withdrawn),
     inflow_tolerance: Int(balance.inflow.tolerance),
     missing: Int(balance.inflow.liters - balance.withdrawn - balance.measured.liters),
@@ -101,9 +110,34 @@ pub fn Model.tally_from(self, dam: GaugeId, gauge: GaugeId, hour: Hour) -> Tally
 
 // One hour's figures for the whole way from a dam to a gauge, or none if a reading is lacking.
 pub fn Model.delivered(self, dam: GaugeId, gauge: GaugeId, hour: Hour) -> Figures? {
+  @figures_with(gauge, hour, try @tally_from(dam, gauge, hour))
+}
+
+// A gauge, in one hour.
+pub data Place { gauge: GaugeId, hour: Hour }
+
+// The figures of the stretch that ends at a place, going by every logbook.
+pub fn Model.figures_at(self, place: Place) -> Figures? {
+  tally = try @tally(place.gauge, place.hour, (id, hour) => @is_meter_off(id, hour))
+  @figures_with(place.gauge, place.hour, tally)
+}
+
+// Where that stretch's water passed a gauge, as far up as the first reading on each branch.
+pub fn Model.places_above(self, place: Place) -> List<Place> {
+  var places = List<Place>()
+  for inflow in @river.sites[place.gauge].inflows {
+    above = Place { gauge: inflow.from, hour: place.hour - inflow.travel }
+    if @is_meter_off(above.gauge, above.hour) { places += @places_above(above) }
+    places.push(above)
+  }
+
+  places
+}
+
+fn Model.figures_with(self, gauge: GaugeId, hour: Hour, tally: Tally) -> Figures? {
   measured = try @gauges[gauge].logbook.entries[hour]
-  tally = try @tally_from(dam, gauge, hour)
   figures = Figures {
+    inflow: Int(tally.inflow),
     expected: Int(tally.inflow - tally.withdrawn),
     inflow_tolerance: Int(tally.tolerance),
     missing: Int(tally.inflow - tally.withdrawn - measured.liters),

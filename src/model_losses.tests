@@ -1,29 +1,28 @@
 // A slow model of the list of losses, written from the ticket and rule 4 of NOTES.md. It lists
 // every flagged hour first, and then picks out the worst stretch until none is left.
-import ./model { Model }
-import ./model_orders { Place, Sums, places_above, row, stretch_name, sums_at }
+import ./model { Figures, Model, Place, verdict }
+import ./model_wording { counted_row, row, shortfall, stretch_name, stretch_name_at }
 
-data FlaggedHour { place: Place, name: Text, sums: Sums }
+data FlaggedHour { place: Place, name: Text, figures: Figures }
 
 fn flagged_hours(model: Model) -> List<FlaggedHour> {
   var flagged = List<FlaggedHour>()
   for gauge in 0..model.river.sites.size {
     for hour in 0..Int(model.river.hours) {
       place = Place { gauge, hour }
-      sums = sums_at(model, place) else continue
-      if sums.missing <= sums.tolerance { continue }
-      flagged.push(FlaggedHour { place, name: stretch_name(model, place), sums })
+      figures = model.figures_at(place) else continue
+      if verdict(figures) != "LOSS" { continue }
+      flagged.push(FlaggedHour { place, name: stretch_name_at(model, place), figures })
     }
   }
 
   flagged
 }
 
-fn missing(hours: [FlaggedHour]) -> Int { hours.sum(each => each.sums.missing) }
-
-fn shortfall(hours: [FlaggedHour]) -> Text {
-  tolerance = hours.sum(each => each.sums.tolerance)
-  "{missing(hours).with_commas()} ± {tolerance.with_commas()} L short"
+fn total(hours: [FlaggedHour]) -> Figures {
+  var sum = Figures {}
+  for each in hours { sum.add(each.figures) }
+  sum
 }
 
 fn worst_first(model: Model) -> Text {
@@ -35,15 +34,16 @@ fn worst_first(model: Model) -> Text {
     var worst = List<FlaggedHour>()
     for candidate in left {
       own = left.filter(each => each.name == candidate.name)
-      if missing(own) > missing(worst) { worst = own }
+      if total(own).missing > total(worst).missing { worst = own }
     }
 
     name = worst[0].name
-    text += row(worst.map(each => each.place.hour), "LOSS", "{name}: {shortfall(worst)}")
+    details = "{name}: {shortfall(total(worst))}"
+    text += counted_row(worst.map(each => each.place.hour), "LOSS", details)
     left.retain(each => each.name != name)
   }
 
-  text + "Flagged in all: {shortfall(flagged)}\n"
+  text + "Flagged in all: {shortfall(total(flagged))}\n"
 }
 
 // Every gauge and hour whose stretch is part of some balance.
@@ -52,10 +52,9 @@ fn checked_places(model: Model) -> List<Place> {
   for gauge in 0..model.river.sites.size {
     for hour in 0..Int(model.river.hours) {
       place = Place { gauge, hour }
-      if sums_at(model, place) is none { continue }
+      if model.figures_at(place) is none { continue }
       checked.push(place)
-      checked += places_above(model, place)
-        .filter(each => model.is_meter_off(each.gauge, each.hour))
+      checked += model.places_above(place).filter(each => model.is_meter_off(each.gauge, each.hour))
     }
   }
 
@@ -67,15 +66,14 @@ fn not_checked(model: Model) -> Text {
   var text = ""
   for gauge, site in model.river.sites {
     first = site.inflows.map(inflow => Int(inflow.travel)).max() else continue
-    name = site.inflows.map(inflow => "G{inflow.from}").join(" + ") + " > G{gauge}"
+    name = stretch_name(model.river, site.inflows.map(inflow => inflow.from), [], gauge)
     hours = List.filled_by(model.river.hours, hour => hour).filter(hour => hour >= first)
     if hours.is_empty() {
-      text += "  from hour {first}".pad_end(17)
-      text += " unknown   {name}: the run ends before its first balance\n"
+      text += row("from hour {first}", "unknown", "{name}: the run ends before its first balance")
     }
 
     unchecked = hours.filter(hour => not checked.has(Place { gauge, hour }))
-    if not unchecked.is_empty() { text += row(unchecked, "unknown", name) }
+    text += counted_row(unchecked, "unknown", name)
   }
 
   if text.is_empty() { "" } else { "\nNot checked\n" + text }

@@ -2,11 +2,9 @@
 // and then settles the balances by the clock, where the program goes gauge by gauge.
 import ./hours { Hour }
 import ./made_up { OrderLine }
-import ./model { Model }
-import ./station { GaugeId }
+import ./model { Figures, Model, Place }
+import ./model_wording { counted_row, period, stretch_name_at }
 
-// The bottom of a stretch, in one hour.
-pub data Place { gauge: GaugeId, hour: Hour }
 data Charge { place: Place, share: Int, missing: Int }
 
 data OrderHour {
@@ -16,18 +14,6 @@ data OrderHour {
   ride: List<Place> = [],
   is_ride_whole: Bool = false,
   charges: List<Charge> = [],
-}
-
-pub data Sums { inflow: Int, missing: Int, tolerance: Int }
-
-pub fn sums_at(model: Model, place: Place) -> Sums? {
-  measured = try model.gauges[place.gauge].logbook.entries[place.hour]
-  tally = try model.tally(place.gauge, place.hour, (id, hour) => model.is_meter_off(id, hour))
-  Sums {
-    inflow: Int(tally.inflow),
-    missing: Int(tally.inflow - tally.withdrawn - measured.liters),
-    tolerance: Int(tally.tolerance + measured.tolerance),
-  }
 }
 
 fn hours_of(model: Model, orders: [OrderLine]) -> List<OrderHour> {
@@ -55,8 +41,8 @@ fn hours_of(model: Model, orders: [OrderLine]) -> List<OrderHour> {
 }
 
 fn settle(model: Model, place: Place, edit hours: List<OrderHour>) {
-  Sums { inflow, missing, tolerance } = sums_at(model, place) else return
-  if missing <= tolerance { return }
+  Figures { inflow, missing, combined_tolerance, .. } = model.figures_at(place) else return
+  if missing <= combined_tolerance { return }
 
   riding = hours.sum(water => if water.ride.has(place) { water.left } else { 0 })
   var shared_out = 0
@@ -111,7 +97,7 @@ table Fate  | column: Str  | verdict: Str | ending: Str {
 
 fn fate_of(model: Model, water: OrderHour) -> Fate {
   if water.arrival >= model.river.hours { return :late }
-  is_checked = water.is_ride_whole and water.ride.all(place => sums_at(model, place) is not none)
+  is_checked = water.is_ride_whole and water.ride.all(place => model.figures_at(place) is not none)
   if is_checked { :arrived } else { :unchecked }
 }
 
@@ -122,53 +108,19 @@ fn statement(model: Model, order: OrderLine, hours: [OrderHour]) -> Text {
 
   charges =
     hours.flat_map(water => water.charges).sorted_by(each => (each.place.gauge, each.place.hour))
-  for name in Set.of(charges.map(charge => stretch_name(model, charge.place))) {
-    own = charges.filter(charge => stretch_name(model, charge.place) == name)
+  for name in Set.of(charges.map(charge => stretch_name_at(model, charge.place))) {
+    own = charges.filter(charge => stretch_name_at(model, charge.place) == name)
     share = own.sum(charge => charge.share).with_commas()
     missing = own.sum(charge => charge.missing).with_commas()
     details = "{name}: {order.buyer} bears {share} of {missing} L"
-    text += row(own.map(charge => charge.place.hour), "LOSS", details)
+    text += counted_row(own.map(charge => charge.place.hour), "LOSS", details)
   }
 
   for fate in Fate.all {
     own = hours.filter(water => fate_of(model, water) == fate)
-    if own.is_empty() { continue }
     liters = own.sum(water => water.left).with_commas()
-    text += row(own.map(water => water.arrival), fate.verdict, "{liters} {fate.ending}")
+    text += counted_row(own.map(water => water.arrival), fate.verdict, "{liters} {fate.ending}")
   }
 
   text
-}
-
-pub fn stretch_name(model: Model, bottom: Place) -> Text {
-  above = places_above(model, bottom)
-  sources = above.filter(place => not model.is_meter_off(place.gauge, place.hour))
-  silent = above.filter(place => not sources.has(place))
-  var name = sources.map(place => "G{place.gauge}").join(" + ") + " > G{bottom.gauge}"
-  for at, place in silent {
-    name += (if at == 0 { ", spanning" } else { " and" }) + " G{place.gauge}"
-  }
-
-  name
-}
-
-pub fn places_above(model: Model, place: Place) -> List<Place> {
-  var places = List<Place>()
-  for inflow in model.river.sites[place.gauge].inflows {
-    above = Place { gauge: inflow.from, hour: place.hour - inflow.travel }
-    if model.is_meter_off(above.gauge, above.hour) { places += places_above(model, above) }
-    places.push(above)
-  }
-
-  places
-}
-
-fn period(hours: [Hour]) -> Text {
-  if hours.size == 1 { "hour {hours[0]}" } else { "hours {hours[0]}-{hours[hours.size - 1]}" }
-}
-
-pub fn row(hours: [Hour], verdict: Str, details: Str) -> Text {
-  skips = hours[1..].any(hour => not hours.has(hour - 1))
-  note = if skips { " (in {hours.size} of these hours)" } else { "" }
-  "  " + period(hours).pad_end(15) + " " + verdict.pad_end(10) + details + note + "\n"
 }
