@@ -8,7 +8,7 @@ import ./stretch_rules { Column, heard, total_with }
 import ./trip { Trip }
 import ./upstream { Upstream }
 
-// Site.read_meter claims this of each reading.
+// Meter.reading claims this of each reading.
 pub spec fn has_no_negative_reading(known: Upstream) -> Bool {
   every gauge: Size, hour: Int {
     if heard(known, gauge, hour) is some(reading) { reading.liters >= 0 }

@@ -364,7 +364,8 @@ test "on a good network, a gauge copies from beyond its neighbors only what it b
   }
 }
 
-fn expect_few_copies_of_each_want(seed: Int) {
+// A line of 25 gauges, whose meters are all off for most of the run but for the first.
+fn row_of_failed_meters(seed: Int) -> Scenario {
   var rng = random.new(seed)
   var file = "hours 60\npatience {rng.below(4)}\ndrop {rng.below(15)}%\ndelay {rng.below(2)}\n"
   file += "gauge G0 tolerance 0\n"
@@ -373,7 +374,11 @@ fn expect_few_copies_of_each_want(seed: Int) {
     file += "meter-off G{id} hours {rng.below(10)}-{rng.between(40, 60)}\n"
   }
 
-  var run = Simulation(river_file.parse(file), seed), sent = 0, different = 0
+  river_file.parse(file)
+}
+
+fn expect_few_copies_of_each_want(scenario: Scenario, seed: Int) {
+  var run = Simulation(scenario, seed), sent = 0, different = 0
   while run.step() is not none {
     var mouth = copy run.gauges[24], wants = List<Want>()
     for message in mouth.requests(run.now + 1) {
@@ -389,7 +394,14 @@ fn expect_few_copies_of_each_want(seed: Int) {
 
 // If it didn't, an hour's work would grow with the cube of the river's length.
 test "a gauge puts each want to only a few others, however many meters are off" (seed: Int) {
-  expect_few_copies_of_each_want(seed)
+  expect_few_copies_of_each_want(row_of_failed_meters(seed), seed)
 }
 
-test "so does a gauge with no patience, on a slow network" { expect_few_copies_of_each_want(255) }
+// The test above found this seed. It draws no patience, and messages that may take an hour. Without
+// `min_hours_to_answer`, a late reply makes every relay seem dead, and each want goes to them all.
+test "a gauge with no patience puts each want to only a few others, on a slow network" {
+  seed = 255
+  scenario = row_of_failed_meters(seed)
+  expect scenario.patience == 0 and scenario.faults.max_delay == 1
+  expect_few_copies_of_each_want(scenario, seed)
+}

@@ -1,5 +1,5 @@
-// A slow model of the list of losses, written from the ticket and rule 4 of NOTES.md. It lists
-// every flagged hour first, and then picks out the worst stretch until none is left.
+// A slow model of `--losses`, which follows README.md's rules for it. It lists every flagged hour
+// first, and then picks out the worst stretch until none is left.
 import ./model { Figures, Model, Place, verdict }
 import ./model_wording { counted_row, row, shortfall, stretch_name, stretch_name_at }
 

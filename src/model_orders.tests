@@ -1,5 +1,5 @@
-// A slow model of the statements, written from the ticket. It lists each hour's whole ride first,
-// and then settles the balances by the clock, where the program goes gauge by gauge.
+// A slow model of the statements, which follows README.md's rules for orders. It lists each hour's
+// whole ride first, and then settles the balances by the clock. The program goes gauge by gauge.
 import ./hours { Hour }
 import ./made_up { OrderLine }
 import ./model { Figures, Model, Place }
