@@ -1,15 +1,14 @@
 #!/bin/sh
 # Runs a year of a 100-gauge river over a bad network, with one radio dead and one leak below it.
 set -eu
+. "$(dirname "$0")/year_river.sh"
 
+year_river 100 > year.river
 awk 'BEGIN {
-  print "hours 8760\ndrop 10%\nrepeat 10%\ndelay 2\nlinger 100"
-  print "gauge G0 tolerance 100\nflow G0 10000000"
-  for (i = 1; i < 100; i++) {
-    printf "gauge G%d tolerance 100 from G%d 1\nwithdraw G%d 5000\n", i, i - 1, i
-  }
+  print "drop 10%\nrepeat 10%\ndelay 2\nlinger 100"
+  for (i = 1; i < 100; i++) printf "withdraw G%d 5000\n", i
   print "radio-off G50 hours 100-\nleak G51 1000 hours 4000-4999"
-}' > year.river
+}' >> year.river
 
 "$PROGRAM" year.river --summary > out
 grep -E 'LOSS|GAIN' out | cut -d: -f1 > flagged

@@ -1,13 +1,13 @@
 #!/bin/sh
 # Lists the losses of a year of 100 gauges, where each stretch loses more than the one above it.
 set -eu
+. "$(dirname "$0")/year_river.sh"
 
+year_river 0 > year.river
 awk 'BEGIN {
-  print "hours 8760\ndrop 10%\ngauge G0 tolerance 0\nflow G0 10000000"
-  for (i = 1; i < 100; i++) {
-    printf "gauge G%d tolerance 0 from G%d 1\nleak G%d %d\n", i, i - 1, i, i
-  }
-}' > year.river
+  print "drop 10%"
+  for (i = 1; i < 100; i++) printf "leak G%d %d\n", i, i
+}' >> year.river
 
 "$PROGRAM" year.river --losses | tr -d , > out
 awk 'BEGIN {

@@ -1,18 +1,17 @@
 #!/bin/sh
 # Settles 1,000 week-long orders on a year of 100 gauges, where every stretch always loses water.
 set -eu
+. "$(dirname "$0")/year_river.sh"
 
+year_river 100 > year.river
 awk 'BEGIN {
-  print "hours 8760\ngauge G0 tolerance 100\nflow G0 10000000"
-  for (i = 1; i < 100; i++) {
-    printf "gauge G%d tolerance 100 from G%d 1\nleak G%d 5000\n", i, i - 1, i
-  }
+  for (i = 1; i < 100; i++) printf "leak G%d 5000\n", i
   for (i = 0; i < 1000; i++) {
     first = 99 + int(i * 8592 / 999)
     printf "order B%d 50000 from G0 to G99 hours %d-%d\n", i % 50, first, first + 167
   }
   print "meter-off G99 hours 6000-6099"
-}' > year.river
+}' >> year.river
 
 "$PROGRAM" year.river --summary > out
 test "$(grep -c '^Order of' out)" -eq 1000

@@ -2,15 +2,15 @@
 # Follows a year-long release down 100 gauges, with a pump record for each hour at each of them.
 set -eu
 ulimit -t 30
+. "$(dirname "$0")/year_river.sh"
 
+year_river 0 > year.river
 awk 'BEGIN {
-  print "hours 8760\ngauge G0 tolerance 0\nflow G0 10000000\nrelease G0 5000"
   for (i = 1; i < 100; i++) {
-    printf "gauge G%d tolerance 0 from G%d 1\n", i, i - 1
     for (h = 0; h < 8760; h++) printf "withdraw G%d %d hours %d\n", i, 100 + h % 7, h
   }
-  print "leak G99 1 hours 4000"
-}' > year.river
+  print "release G0 5000\nleak G99 1 hours 4000"
+}' >> year.river
 
 "$PROGRAM" year.river --summary > out
 

@@ -1,14 +1,13 @@
 #!/bin/sh
 # Follows a year-long release down 100 gauges, past a theft and a meter that's off for a while.
 set -eu
+. "$(dirname "$0")/year_river.sh"
 
+year_river 100 > year.river
 awk 'BEGIN {
-  print "hours 8760\ngauge G0 tolerance 100\nflow G0 10000000\nrelease G0 20000"
-  for (i = 1; i < 100; i++) {
-    printf "gauge G%d tolerance 100 from G%d 1\nwithdraw G%d 5000\n", i, i - 1, i
-  }
-  print "leak G51 5000 hours 4000\nmeter-off G99 hours 6000-6999"
-}' > year.river
+  for (i = 1; i < 100; i++) printf "withdraw G%d 5000\n", i
+  print "release G0 20000\nleak G51 5000 hours 4000\nmeter-off G99 hours 6000-6999"
+}' >> year.river
 
 "$PROGRAM" year.river --summary | sed -n '/^Release/,$p' > out
 

@@ -2,12 +2,10 @@
 # Runs a year of 100 gauges with many of their meters off together.
 set -eu
 ulimit -t 30
+. "$(dirname "$0")/year_river.sh"
 
-awk 'BEGIN {
-  print "hours 8760\ngauge G0 tolerance 0\nflow G0 10000000"
-  for (i = 1; i < 100; i++) printf "gauge G%d tolerance 0 from G%d 1\n", i, i - 1
-  print "leak G50 700 hours 4000"
-}' > year.river
+year_river 0 > year.river
+echo 'leak G50 700 hours 4000' >> year.river
 
 awk '1; END { for (i = 0; i < 100; i++) print "meter-off G" i, "hours 1000-3159" }' \
   year.river > winter.river
