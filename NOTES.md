@@ -46,8 +46,8 @@ None.
 - A silent headwater can't be bridged. The stretch below it is "unknown" for those hours.
 - Each silent gauge in a row is waited for in turn, for the whole `patience`. Each failed meter in a
   row delays the balance that spans it by an hour, even on a perfect network. Beyond the fifth it
-  takes longer, if the nearest gauge that answers can't pass the reading on. If the run ends first,
-  those hours stay "unknown", and a longer `linger` bridges them.
+  takes longer, if the nearest gauge that answers can't pass the reading on. If the run ends during
+  either wait, those hours stay "unknown".
 - A gauge's postings are printed even while its radio is off.
 
 ### The balances
@@ -55,8 +55,8 @@ None.
 - What's expected can be negative, if a withdrawal is fed by an undeclared gain.
 - Tolerances add in full, over gauges and over hours. So a steady leak within the hourly tolerance
   may never be flagged, and a flag on a bridged stretch can go when a late reading splits it.
-- A stretch's first balance is for the hour equal to its longest travel time from a neighbor. If the
-  run ends before that, the final balances list the stretch as "unknown".
+- If the run ends before a stretch's first balance, the final balances and "Not checked" list the
+  stretch as "unknown".
 - Two gauges may post stretches that overlap, and so show the same loss. So the final balances have
   no total for the whole river. Only `--losses` has one, since its balances never overlap.
 
