@@ -44,7 +44,7 @@ data Demand {
   overdue: Hour,                  // the last hour that should have come by now
   wanted: Hour = all_hours.last,  // the last hour to ask for
   measured: Hour = -1,            // no gauge in between has measured the water of any later hour
-  relays: Size = 0,
+  relays: Size = 0,               // how many of the gauges in between are relays
 }
 
 // One hour's requests, as they're being put together.
@@ -112,6 +112,7 @@ fn Round.ask(edit self, gauge: GaugeId, first: Size, demand: Demand, edit leads:
       @ask(inflow.from, start, bridge.earlier_by(inflow.travel), edit leads)
     }
 
+    // With no wait above it, nothing more is wanted to bridge these hours.
     if @waits.size == waits_before { leads.note_bridged(gauge, bridge.needed) }
   }
 
