@@ -219,7 +219,8 @@ These cost time or memory:
   adds about 2 seconds with 100 gauges, and 26 with 300.
 - Meters that are off in a row cost the square of their number.
 
-A year of 100 gauges takes about 2 seconds and 400 MB. Here is roughly what it takes with more:
+A year of 100 gauges takes about 2 seconds and 400 MB, and the table gives some variations of it.
+The times are rough, and can double on a slow or busy machine.
 
 | With | It takes |
 |-|-|
